@@ -1,0 +1,74 @@
+// Where each arrow key leads from each control. Controls are numbered from 0.
+import ./geometry { Direction, Rect, lies_toward }
+
+// The control that each key moves to. With none, the focus stays where it is.
+pub data Neighbors { up: Size? = none, down: Size? = none, left: Size? = none, right: Size? = none }
+
+pub fn Neighbors.toward(self, direction: Direction) -> Size? {
+  match direction {
+    :up => @up
+    :down => @down
+    :left => @left
+    :right => @right
+  }
+}
+
+fn Neighbors.set(edit self, direction: Direction, to: Size?) {
+  match direction {
+    :up => @up = to
+    :down => @down = to
+    :left => @left = to
+    :right => @right = to
+  }
+}
+
+pub type Links { pub readonly rows: List<Neighbors> }
+  // Every link leads to a control that exists.
+  claim every row in @rows {
+    every direction: Direction {
+      if row.toward(direction) is some(to) { to < @rows.size }
+    }
+  }
+
+pub fn Links.unlinked(count: Size) -> Links { Links { rows: List.filled(count, Neighbors {}) } }
+
+// The number of controls.
+pub fn Links.count(self) -> Size { @rows.size }
+
+pub fn Links.target(self, from: Size, direction: Direction) -> Size? {
+  @rows[from].toward(direction)
+}
+
+pub fn Links.set(edit self, from: Size, direction: Direction, to: Size?) {
+  require if to is some(control) { control < @rows.size }
+
+  @rows[from].set(direction, to)
+}
+
+// Every arrow leads to one of `rects`, which lies in that arrow's direction.
+pub spec fn Links.point_true(self, rects: [Rect]) -> Bool {
+  @count() == rects.size and every from in 0..@count() {
+    every direction: Direction {
+      if @target(from, direction) is some(to) { lies_toward(rects[from], direction, rects[to]) }
+    }
+  }
+}
+
+pub data WrongLink { from: Size, direction: Direction }
+
+// Checks links that come from outside.
+pub fn Links.checked(rows: [Neighbors], rects: [Rect]) -> Links {
+  require rows.size == rects.size
+  claim if succeeds { result.point_true(rects) and result.rows == rows }
+
+  for from, row in rows {
+    for direction in Direction.all {
+      to = row.toward(direction) else continue
+      if to >= rects.size or not lies_toward(rects[from], direction, rects[to]) {
+        fail WrongLink { from, direction }
+      }
+    }
+  }
+
+  Links { rows }
+}
