@@ -1,0 +1,27 @@
+import ./model
+import ./old_focus { old_links }
+import ./screens { Tile, rects_of, sign_in }
+
+test "a stranded control has no count" {
+  links = old_links(sign_in())
+  expect presses_from(links, 0) == [0, none, 1]
+  expect presses_from(links, 1) == [1, 0, 1]
+}
+
+test "both searches agree with the model" (tiles: List<Tile>) {
+  links = old_links(rects_of(tiles))
+  for start, expected in model.all_presses(links) {
+    expect presses_from(links, start) == expected
+    expect reached_from(links, start) == expected.map(count => count is not none)
+  }
+}
+
+test "marks add up over several searches" (tiles: [Tile; 6]) {
+  links = old_links(rects_of(tiles))
+  expected = model.all_presses(links)
+  var is_marked = reached_from(links, 0)
+  mark_reached(links, 1, edit is_marked)
+  for to, mark in is_marked {
+    expect mark == (expected[0][to] is not none or expected[1][to] is not none)
+  }
+}
