@@ -30,8 +30,6 @@ pub type Links { pub readonly rows: List<Neighbors> }
     }
   }
 
-pub fn Links.unlinked(count: Size) -> Links { Links { rows: List.filled(count, Neighbors {}) } }
-
 // The number of controls.
 pub fn Links.count(self) -> Size { @rows.size }
 
@@ -39,10 +37,13 @@ pub fn Links.target(self, from: Size, direction: Direction) -> Size? {
   @rows[from].toward(direction)
 }
 
-pub fn Links.set(edit self, from: Size, direction: Direction, to: Size?) {
+// The same links, but for one arrow.
+pub fn Links.changed(self, from: Size, direction: Direction, to: Size?) -> Links {
   require if to is some(control) { control < @rows.size }
 
-  @rows[from].set(direction, to)
+  var rows = @rows
+  rows[from].set(direction, to)
+  Links { rows }
 }
 
 // Every arrow leads to one of `rects`, which lies in that arrow's direction.

@@ -1,4 +1,5 @@
 // Screens for the other tests.
+import random
 import ./geometry { Length, Rect }
 
 pub fn rect(x: i32, y: i32, width: Length, height: Length) -> Rect { Rect { x, y, width, height } }
@@ -17,4 +18,32 @@ pub fn rects_of(tiles: [Tile]) -> List<Rect> {
 // are closer to each other than to the link, so no old arrow leads there.
 pub fn sign_in() -> List<Rect> {
   [rect(0, 0, 300, 30), rect(200, 40, 100, 20), rect(0, 80, 300, 30)]
+}
+
+// Leaves out each tile that overlaps an earlier one.
+pub fn separate_rects_of(tiles: [Tile]) -> List<Rect> {
+  var kept = List<Rect>()
+  for a in rects_of(tiles) {
+    overlaps = kept.any(
+      b => a.x < b.x + b.width
+        and b.x < a.x + a.width
+        and a.y < b.y + b.height
+        and b.y < a.y + a.height
+    )
+
+    if not overlaps { kept.push(a) }
+  }
+
+  kept
+}
+
+// The same tiles for the same seed. Unlike a test's generated values, they're spread evenly.
+pub fn scattered_tiles(seed: u64, count: Size) -> List<Tile> {
+  var rng = random.new(seed)
+  List.filled_by(count, _ => Tile {
+    x: i32(rng.below(24)),
+    y: i32(rng.below(24)),
+    width: i32(1 + rng.below(12)),
+    height: i32(1 + rng.below(6)),
+  })
 }

@@ -1,0 +1,80 @@
+// Finds the best change to make to one control's arrows.
+//
+// A change is *useful* if it leads to a control that couldn't be reached from there before. It's
+// *safe* if the arrow's former target can still be reached afterward, for then every trip that used
+// that arrow has a detour.
+import ./geometry { Direction, Rect, lies_toward }
+import ./links { Links }
+import ./old_focus { OldFocus }
+import ./routes { mark_reached, reached_from }
+
+// `cost` is how much worse the old module scores `to` than the target that it replaces.
+pub data Change { from: Size, direction: Direction, to: Size, cost: Int }
+
+// The useful changes to one arrow, cheapest first. `is_reached` is what `from` reaches already.
+pub fn useful_changes(
+  rects: [Rect],
+  links: Links,
+  from: Size,
+  direction: Direction,
+  is_reached: [Bool],
+) -> List<Change> {
+  var targets = List<Size>()
+  for to, rect in rects {
+    if not is_reached[to] and lies_toward(rects[from], direction, rect) { targets.push(to) }
+  }
+
+  if targets.is_empty() { return [] }
+
+  costs = extra_scores(rects, links, from, direction, targets)
+  changes =
+    List.filled_by(targets.size, at => Change { from, direction, to: targets[at], cost: costs[at] })
+  changes.sorted_by(change => change.cost)
+}
+
+// How much worse each target scores than the one that the arrow has now.
+fn extra_scores(
+  rects: [Rect],
+  links: Links,
+  from: Size,
+  direction: Direction,
+  targets: [Size],
+) -> List<Int> {
+  present = match links.target(from, direction) {
+    some(to) => OldFocus.scores(rects[from], direction, [rects[to]])[0]
+    none => 0
+  }
+
+  scores = OldFocus.scores(rects[from], direction, targets.map(to => rects[to]))
+  scores.map(score => score - present)
+}
+
+// The first of these changes to one arrow that's safe.
+fn first_safe(links: Links, from: Size, direction: Direction, changes: [Change]) -> Change? {
+  if changes.is_empty() { return none }
+  former = links.target(from, direction) else return changes[0]
+  without_arrow = links.changed(from, direction, none)
+
+  // What an unsafe change marks doesn't lead to the former target, so later searches can skip it.
+  var is_marked = reached_from(without_arrow, from)
+  for change in changes {
+    mark_reached(without_arrow, change.to, edit is_marked)
+    if is_marked[former] { return change }
+  }
+
+  none
+}
+
+// The cheapest change to any of this control's arrows that's both useful and safe.
+pub fn best_change(rects: [Rect], links: Links, from: Size) -> Change? {
+  is_reached = reached_from(links, from)
+  var best: Change? = none
+  for direction in Direction.all {
+    useful = useful_changes(rects, links, from, direction, is_reached)
+    change = first_safe(links, from, direction, useful) else continue
+    if best is some(earlier) and earlier.cost <= change.cost { continue }
+    best = change
+  }
+
+  best
+}

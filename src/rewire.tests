@@ -1,0 +1,72 @@
+import ./geometry { Direction, lies_toward }
+import ./links { Neighbors }
+import ./model
+import ./old_focus { old_links }
+import ./screens { Tile, rect, rects_of, scattered_tiles, separate_rects_of, sign_in }
+
+fn connects_all(links: Links) -> Bool { model.all_presses(links).all(row => not row.has(none)) }
+
+fn loses_a_trip(before: Links, after: Links) -> Bool {
+  presses_after = model.all_presses(after)
+  for from, row in model.all_presses(before) {
+    for to, presses in row {
+      if presses is not none and presses_after[from][to] is none { return true }
+    }
+  }
+
+  false
+}
+
+// Rewires a screen, and tests the rules that hold for all screens.
+fn checked_rewire(rects: [Rect]) -> Links {
+  before = old_links(rects)
+  after = rewire(rects, before)
+  for from, here in rects {
+    for direction in Direction.all {
+      if after.target(from, direction) is some(to) {
+        expect lies_toward(here, direction, rects[to])
+      }
+    }
+  }
+
+  expect not loses_a_trip(before, after)
+  if connects_all(before) { expect after.rows == before.rows }
+  after
+}
+
+test "the cheaper of two ways to a stranded link is chosen" {
+  // From the field, the link scores 210 against 50. From the button, it scores 220 against 50.
+  expect checked_rewire(sign_in()).rows
+    == [Neighbors { down: 1 }, Neighbors { up: 0, down: 2 }, Neighbors { up: 0 }]
+
+  var lowered = sign_in()
+  lowered[1].y = 50
+  expect checked_rewire(lowered).rows
+    == [Neighbors { down: 2 }, Neighbors { up: 0, down: 2 }, Neighbors { up: 1 }]
+}
+
+test "a screen with no controls, or one, has no links" {
+  expect checked_rewire([]).rows.is_empty()
+  expect checked_rewire([rect(0, 0, 5, 5)]).rows == [Neighbors {}]
+}
+
+test "a backdrop that can't be linked doesn't hold up the rest" {
+  after = checked_rewire(sign_in() + [rect(-10, -10, 400, 400)])
+  expect after.rows == checked_rewire(sign_in()).rows + [Neighbors {}]
+}
+
+test "any screen keeps the rules" (tiles: List<Tile>) {
+  _ = checked_rewire(rects_of(tiles))
+  expect connects_all(checked_rewire(separate_rects_of(tiles)))
+}
+
+test "scattered controls that don't overlap are all connected" {
+  var mended = 0
+  for seed in 0..1000 {
+    rects = separate_rects_of(scattered_tiles(u64(seed), 25))
+    expect connects_all(checked_rewire(rects))
+    if not connects_all(old_links(rects)) { mended += 1 }
+  }
+
+  expect mended >= 20  // Otherwise these screens would test very little.
+}
