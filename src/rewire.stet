@@ -1,11 +1,13 @@
 // Chooses all of a screen's links together, starting from the old ones.
 import ./changes { Change, best_change }
-import ./geometry { Rect }
+import ./geometry { Direction, Rect }
 import ./links { Links }
+import ./routes { reached_from }
 
 pub fn rewire(rects: [Rect], before: Links) -> Links {
   var links = before
   make_safe_changes(rects, edit links)
+  undo_needless_changes(before, edit links)
   links
 }
 
@@ -37,4 +39,30 @@ fn take_offers(rects: [Rect], edit links: Links, take offers: List<Change>) {
     // Even if that change was made, the control may have another to offer.
     queue.push(change, is_cheaper)
   }
+}
+
+// A later change can make an earlier one needless. This puts back old links for as long as one can
+// go back without losing a trip.
+fn undo_needless_changes(before: Links, edit links: Links) {
+  loop {
+    var has_undone = false
+    for from in 0..before.count() {
+      for direction in Direction.all {
+        links = with_old_link(before, links, from, direction) else continue
+        has_undone = true
+      }
+    }
+
+    if not has_undone { return }
+  }
+}
+
+// The links with this arrow put back, or none if it hasn't changed or its change is needed.
+fn with_old_link(before: Links, links: Links, from: Size, direction: Direction) -> Links? {
+  present = try links.target(from, direction)
+  original = before.target(from, direction)
+  if original == present { return none }
+
+  undone = links.changed(from, direction, original)
+  if reached_from(undone, from)[present] { undone } else { none }
 }

@@ -70,3 +70,25 @@ test "scattered controls that don't overlap are all connected" {
 
   expect mended >= 20  // Otherwise these screens would test very little.
 }
+
+test "every change that's left is needed" {
+  var tidied = 0
+  for seed in 0..300 {
+    rects = rects_of(scattered_tiles(u64(seed), 12))
+    before = old_links(rects)
+    after = checked_rewire(rects)
+    for from in 0..rects.size {
+      for direction in Direction.all {
+        undone = after.changed(from, direction, before.target(from, direction))
+        expect undone.rows == after.rows or loses_a_trip(after, undone)
+      }
+    }
+
+    var untidy = copy before
+    make_safe_changes(rects, edit untidy)
+    expect not loses_a_trip(untidy, after)
+    if connects_all(untidy) and untidy.rows != after.rows { tidied += 1 }
+  }
+
+  expect tidied > 0
+}
