@@ -1,5 +1,5 @@
 // Chooses all of a screen's links together, starting from the old ones.
-import ./changes { Change, best_change }
+import ./changes { Change, best_change, useful_changes }
 import ./geometry { Direction, Rect }
 import ./links { Links }
 import ./routes { reached_from }
@@ -7,6 +7,7 @@ import ./routes { reached_from }
 pub fn rewire(rects: [Rect], before: Links) -> Links {
   var links = before
   make_safe_changes(rects, edit links)
+  while after_risky_change(rects, links) is some(better) { links = better }
   undo_needless_changes(before, edit links)
   links
 }
@@ -39,6 +40,25 @@ fn take_offers(rects: [Rect], edit links: Links, take offers: List<Change>) {
     // Even if that change was made, the control may have another to offer.
     queue.push(change, is_cheaper)
   }
+}
+
+// Where controls overlap, safe changes can run out too soon. So this tries each arrow's cheapest
+// useful change anyway, and returns the first outcome in which safe changes win back what it cut
+// off.
+fn after_risky_change(rects: [Rect], links: Links) -> Links? {
+  for from in 0..links.count() {
+    is_reached = reached_from(links, from)
+    for direction in Direction.all {
+      former = links.target(from, direction) else continue
+      useful = useful_changes(rects, links, from, direction, is_reached)
+      change = useful.first() else continue
+      var trial = links.changed(from, direction, change.to)
+      make_safe_changes(rects, edit trial)
+      if reached_from(trial, from)[former] { return trial }
+    }
+  }
+
+  none
 }
 
 // A later change can make an earlier one needless. This puts back old links for as long as one can

@@ -92,3 +92,28 @@ test "every change that's left is needed" {
 
   expect tidied > 0
 }
+
+test "two fields that each hold a button are connected" {
+  rects = [rect(0, 0, 200, 30), rect(170, 5, 20, 20), rect(220, 0, 200, 30), rect(390, 5, 20, 20)]
+  expect connects_all(checked_rewire(rects))
+}
+
+test "a toolbar whose field holds a button is connected" {
+  rects = [rect(0, 0, 200, 30), rect(170, 5, 20, 20), rect(220, 0, 40, 30), rect(270, 0, 40, 30)]
+  expect connects_all(checked_rewire(rects))
+}
+
+test "a button in a text area's corner is connected, though no single change is safe" {
+  // The text area, its button, a scroll bar and a send button.
+  rects = [rect(0, 0, 200, 100), rect(5, 75, 20, 20), rect(205, 0, 15, 100), rect(230, 70, 60, 30)]
+  var cautious = old_links(rects)
+  make_safe_changes(rects, edit cautious)
+  expect not connects_all(cautious)
+  expect connects_all(checked_rewire(rects))
+}
+
+test "one stranded control isn't traded for another" {
+  // The last control's one left arrow is the only way to either of the others.
+  rects = [rect(0, 0, 200, 30), rect(170, 5, 20, 20), rect(220, 0, 40, 30)]
+  expect checked_rewire(rects).rows == old_links(rects).rows
+}
