@@ -38,7 +38,7 @@ pub fn Links.target(self, from: Size, direction: Direction) -> Size? {
 }
 
 // The same links, but for one arrow.
-pub fn Links.changed(self, from: Size, direction: Direction, to: Size?) -> Links {
+pub fn Links.changed(take self, from: Size, direction: Direction, to: Size?) -> Links {
   require if to is some(control) { control < @rows.size }
 
   var rows = @rows

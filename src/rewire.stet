@@ -83,6 +83,6 @@ fn with_old_link(before: Links, links: Links, from: Size, direction: Direction) 
   original = before.target(from, direction)
   if original == present { return none }
 
-  undone = links.changed(from, direction, original)
+  undone = (copy links).changed(from, direction, original)
   if reached_from(undone, from)[present] { undone } else { none }
 }
