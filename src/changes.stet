@@ -5,11 +5,16 @@
 // that arrow has a detour.
 import ./geometry { Direction, Rect, lies_toward }
 import ./links { Links }
-import ./old_focus { OldFocus }
+import ./old_focus { OldFocus, Score }
 import ./routes { mark_reached, reached_from }
 
 // `cost` is how much worse the old module scores `to` than the target that it replaces.
-pub data Change { from: Size, direction: Direction, to: Size, cost: Int }
+pub data Change { from: Size, direction: Direction, to: Size, score: Score, cost: Int }
+
+// Of two changes that cost the same, the shorter jump is better.
+pub fn is_cheaper(a: Change, b: Change) -> Bool {
+  (a.cost, a.score, a.from) < (b.cost, b.score, b.from)
+}
 
 // The useful changes to one arrow, cheapest first. `is_reached` is what `from` reaches already.
 pub fn useful_changes(
@@ -26,27 +31,22 @@ pub fn useful_changes(
 
   if targets.is_empty() { return [] }
 
-  costs = extra_scores(rects, links, from, direction, targets)
-  changes =
-    List.filled_by(targets.size, at => Change { from, direction, to: targets[at], cost: costs[at] })
+  present = present_score(rects, links, from, direction)
+  scores = OldFocus.scores(rects[from], direction, targets.map(to => rects[to]))
+  changes = List.filled_by(targets.size, at => Change {
+    from,
+    direction,
+    to: targets[at],
+    score: scores[at],
+    cost: scores[at] - present,
+  })
+
   changes.sorted_by(change => change.cost)
 }
 
-// How much worse each target scores than the one that the arrow has now.
-fn extra_scores(
-  rects: [Rect],
-  links: Links,
-  from: Size,
-  direction: Direction,
-  targets: [Size],
-) -> List<Int> {
-  present = match links.target(from, direction) {
-    some(to) => OldFocus.scores(rects[from], direction, [rects[to]])[0]
-    none => 0
-  }
-
-  scores = OldFocus.scores(rects[from], direction, targets.map(to => rects[to]))
-  scores.map(score => score - present)
+fn present_score(rects: [Rect], links: Links, from: Size, direction: Direction) -> Score {
+  to = links.target(from, direction) else return 0
+  OldFocus.scores(rects[from], direction, [rects[to]])[0]
 }
 
 // The first of these changes to one arrow that's safe.
@@ -72,7 +72,7 @@ pub fn best_change(rects: [Rect], links: Links, from: Size) -> Change? {
   for direction in Direction.all {
     useful = useful_changes(rects, links, from, direction, is_reached)
     change = first_safe(links, from, direction, useful) else continue
-    if best is some(earlier) and earlier.cost <= change.cost { continue }
+    if best is some(earlier) and not is_cheaper(change, earlier) { continue }
     best = change
   }
 

@@ -7,8 +7,10 @@ fn row_of_four() -> List<Rect> { List.filled_by(4, at => rect(i32(at * 20), 0, 1
 test "a change costs what it adds to the arrow's score" {
   rects = sign_in()
   links = old_links(rects)
-  expect best_change(rects, links, 0) == Change { from: 0, direction: :down, to: 1, cost: 160 }
-  expect best_change(rects, links, 2) == Change { from: 2, direction: :up, to: 1, cost: 170 }
+  expect best_change(rects, links, 0)
+    == Change { from: 0, direction: :down, to: 1, score: 210, cost: 160 }
+  expect best_change(rects, links, 2)
+    == Change { from: 2, direction: :up, to: 1, score: 220, cost: 170 }
 }
 
 test "a control that reaches everything has no change to offer" {

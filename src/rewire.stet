@@ -1,5 +1,5 @@
 // Chooses all of a screen's links together, starting from the old ones.
-import ./changes { Change, best_change, useful_changes }
+import ./changes { Change, best_change, is_cheaper, useful_changes }
 import ./geometry { Direction, Rect }
 import ./links { Links }
 import ./routes { reached_from }
@@ -11,8 +11,6 @@ pub fn rewire(rects: [Rect], before: Links) -> Links {
   undo_needless_changes(before, edit links)
   links
 }
-
-fn is_cheaper(a: Change, b: Change) -> Bool { (a.cost, a.from) < (b.cost, b.from) }
 
 // Makes useful, safe changes until there are none. Each adds a trip and loses none, so this ends.
 fn make_safe_changes(rects: [Rect], edit links: Links) {
@@ -33,7 +31,7 @@ fn take_offers(rects: [Rect], edit links: Links, take offers: List<Change>) {
   var queue = Heap.of(offers, is_cheaper)
   while queue.pop(is_cheaper) is some(offer) {
     change = best_change(rects, links, offer.from) else continue
-    if change.cost <= offer.cost {
+    if not is_cheaper(offer, change) {
       links = links.changed(change.from, change.direction, change.to)
     }
 

@@ -1,0 +1,47 @@
+#!/bin/sh
+# Runs the built program, $PROGRAM, with its Rust module, on large screens.
+set -eu
+
+# Makes a layout from lines of "ID X Y WIDTH HEIGHT".
+to_layout() {
+  awk '
+    BEGIN { print "{\"controls\": [" }
+    NR > 1 { print "," }
+    { printf "{\"id\": \"%s\", \"x\": %d, \"y\": %d, \"width\": %d, \"height\": %d}", $1, $2, $3, $4, $5 }
+    END { print "]}" }'
+}
+
+expect_exit() {
+  code=0
+  "$PROGRAM" "$2" > out 2> err || code=$?
+  [ "$code" = "$1" ] || { echo "$2: expected exit code $1, but got $code: $(cat err)"; exit 1; }
+}
+
+expect_line() {
+  grep -qxE -- "$1" out || { echo "expected the line '$1' in: $(tail -20 out)"; exit 1; }
+}
+
+# A grid of 3,000 is connected already.
+awk 'BEGIN { for (i = 0; i < 3000; i++) print "cell" i, i % 60 * 30, int(i / 60) * 30, 20, 20 }' |
+  to_layout > grid.json
+expect_exit 0 grid.json
+expect_line 'Changed links: none'
+expect_line ' +most keypresses +108 +108'
+
+# Each of 400 forms has a small link that the old arrows pass over, and takes one change to mend.
+awk 'BEGIN {
+  for (i = 0; i < 400; i++) {
+    print "field" i, 0, i * 400, 300, 30
+    print "link" i, 200, i * 400 + 40, 100, 20
+    print "button" i, 0, i * 400 + 80, 300, 30
+  }
+}' | to_layout > forms.json
+expect_exit 0 forms.json
+expect_line 'Stranded by the new links: none'
+sed -n '/^Changed links/,/^$/p' out | awk 'NR > 2 && NF { print $1, $2, $3, $4 }' > changes
+awk 'BEGIN { for (i = 0; i < 400; i++) print "field" i, "down", "button" i, "link" i }' | diff - changes
+
+# No arrow can lead from one of these to another.
+awk 'BEGIN { for (i = 0; i < 500; i++) print "layer" i, 0, 0, 20, 20 }' | to_layout > stack.json
+expect_exit 1 stack.json
+expect_line ' +layer499 +no way in or back'
