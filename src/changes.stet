@@ -7,9 +7,52 @@ import ./geometry { Direction, Rect, lies_toward }
 import ./links { Links }
 import ./old_focus { OldFocus, Score }
 import ./routes { mark_reached, reached_from }
+import ./trips { keeps_trips, press, reaches }
 
 // `cost` is how much worse the old module scores `to` than the target that it replaces.
 pub data Change { from: Size, direction: Direction, to: Size, score: Score, cost: Int }
+
+pub spec fn is_useful(
+  rects: [Rect],
+  links: Links,
+  from: Size,
+  direction: Direction,
+  to: Size,
+) -> Bool {
+  from < rects.size
+    and to < rects.size
+    and lies_toward(rects[from], direction, rects[to])
+    and not reaches(links, from, to)
+}
+
+pub spec fn is_safe(links: Links, from: Size, direction: Direction, to: Size) -> Bool {
+  if from >= links.count() { return false }
+  former = press(links, from, direction)
+  without_arrow = links.changed(from, direction, none)
+  reaches(without_arrow, from, former) or reaches(without_arrow, to, former)
+}
+
+// No change to this control's arrows is both useful and safe.
+pub spec fn is_settled(rects: [Rect], links: Links, from: Size) -> Bool {
+  every direction: Direction {
+    every to in 0..rects.size {
+      not (is_useful(rects, links, from, direction, to) and is_safe(links, from, direction, to))
+    }
+  }
+}
+
+pub proof fn safe_change_keeps_trips(links: Links, from: Size, direction: Direction, to: Size) {
+  require to < links.count(), is_safe(links, from, direction, to)
+  claim keeps_trips(links, links.changed(from, direction, to))
+
+  without_arrow = links.changed(from, direction, none)
+  after = links.changed(from, direction, to)
+  trips.reaches_itself(after, from)
+  trips.detour_keeps_trips(without_arrow, after, from, direction)
+  trips.reaches_onward(after, from, from, direction)
+  trips.trips_join(after, from, to, press(links, from, direction))
+  trips.detour_keeps_trips(links, after, from, direction)
+}
 
 // Of two changes that cost the same, the shorter jump is better.
 pub fn is_cheaper(a: Change, b: Change) -> Bool {
@@ -24,9 +67,47 @@ pub fn useful_changes(
   direction: Direction,
   is_reached: [Bool],
 ) -> List<Change> {
+  proved require is_reached.size == rects.size,
+    every to, mark in is_reached { mark == reaches(links, from, to) }
+  claim every change in result {
+    change.from == from
+      and change.direction == direction
+      and is_useful(rects, links, from, direction, change.to)
+  }
+
+  claim every to in 0..rects.size {
+    if is_useful(rects, links, from, direction, to) {
+      any change in result { change.to == to }
+    }
+  }
+
   var targets = List<Size>()
   for to, rect in rects {
+    invariant every target in targets { is_useful(rects, links, from, direction, target) }
+    invariant every target in 0..to {
+      if is_useful(rects, links, from, direction, target) { targets.has(target) }
+    }
+
     if not is_reached[to] and lies_toward(rects[from], direction, rect) { targets.push(to) }
+  }
+
+  priced(rects, links, from, direction, targets)
+}
+
+// The changes that point one arrow at each of these targets, cheapest first.
+fn priced(
+  rects: [Rect],
+  links: Links,
+  from: Size,
+  direction: Direction,
+  targets: [Size],
+) -> List<Change> {
+  claim every change in result {
+    change.from == from and change.direction == direction and targets.has(change.to)
+  }
+
+  claim every to in targets {
+    any change in result { change.to == to }
   }
 
   if targets.is_empty() { return [] }
@@ -41,6 +122,7 @@ pub fn useful_changes(
     cost: scores[at] - present,
   })
 
+  prove every at, to in targets { changes[at].to == to }
   changes.sorted_by(change => change.cost)
 }
 
@@ -51,13 +133,25 @@ fn present_score(rects: [Rect], links: Links, from: Size, direction: Direction) 
 
 // The first of these changes to one arrow that's safe.
 fn first_safe(links: Links, from: Size, direction: Direction, changes: [Change]) -> Change? {
+  claim if result is some(change) {
+    changes.has(change) and is_safe(links, from, direction, change.to)
+  }
+
+  claim if result is none {
+    every change in changes { not is_safe(links, from, direction, change.to) }
+  }
+
   if changes.is_empty() { return none }
-  former = links.target(from, direction) else return changes[0]
+  former = links.target(from, direction) else from  // An arrow with no link stays put.
   without_arrow = links.changed(from, direction, none)
 
   // What an unsafe change marks doesn't lead to the former target, so later searches can skip it.
   var is_marked = reached_from(without_arrow, from)
-  for change in changes {
+  for at, change in changes {
+    invariant trips.is_closed(without_arrow, is_marked)
+    invariant is_marked[former] == reaches(without_arrow, from, former)
+    invariant every tried in changes[..at] { not is_safe(links, from, direction, tried.to) }
+
     mark_reached(without_arrow, change.to, edit is_marked)
     if is_marked[former] { return change }
   }
@@ -67,6 +161,14 @@ fn first_safe(links: Links, from: Size, direction: Direction, changes: [Change])
 
 // The cheapest change to any of this control's arrows that's both useful and safe.
 pub fn best_change(rects: [Rect], links: Links, from: Size) -> Change? {
+  require links.count() == rects.size
+  claim if result is some(change) {
+    is_useful(rects, links, change.from, change.direction, change.to)
+      and is_safe(links, change.from, change.direction, change.to)
+  }
+
+  claim if result is none { is_settled(rects, links, from) }
+
   is_reached = reached_from(links, from)
   var best: Change? = none
   for direction in Direction.all {

@@ -3,8 +3,20 @@ import ./changes { Change, best_change, is_cheaper, useful_changes }
 import ./geometry { Direction, Rect }
 import ./links { Links }
 import ./routes { reached_from }
+import ./trips { is_connected, keeps_trips }
 
 pub fn rewire(rects: [Rect], before: Links) -> Links {
+  proved require before.point_true(rects)
+
+  // An arrow leads to a control that lies in that direction.
+  claim result.point_true(rects)
+
+  // Any pair that was reachable stays reachable.
+  claim keeps_trips(before, result)
+
+  // Links that already connect everything come back unchanged.
+  claim if is_connected(before) { result == before }
+
   var links = before
   make_safe_changes(rects, edit links)
   while after_risky_change(rects, links) is some(better) { links = better }
@@ -12,9 +24,21 @@ pub fn rewire(rects: [Rect], before: Links) -> Links {
   links
 }
 
+// What every stage of the rewiring keeps to.
+spec fn does_no_harm(rects: [Rect], before: Links, after: Links) -> Bool {
+  after.point_true(rects)
+    and keeps_trips(before, after)
+    and (if is_connected(before) { after == before })
+}
+
 // Makes useful, safe changes until there are none. Each adds a trip and loses none, so this ends.
 fn make_safe_changes(rects: [Rect], edit links: Links) {
+  proved require links.point_true(rects)
+  claim does_no_harm(rects, old links, links)
+
   loop {
+    invariant does_no_harm(rects, old links, links)
+
     var offers = List<Change>()
     for from in 0..links.count() {
       if best_change(rects, links, from) is some(change) { offers.push(change) }
@@ -28,10 +52,16 @@ fn make_safe_changes(rects: [Rect], edit links: Links) {
 // Takes the cheapest offers first. One change can spoil another, so each control is asked again
 // when its turn comes, and waits if its price has gone up.
 fn take_offers(rects: [Rect], edit links: Links, take offers: List<Change>) {
+  proved require links.point_true(rects)
+  claim does_no_harm(rects, old links, links)
+
   var queue = Heap.of(offers, is_cheaper)
   while queue.pop(is_cheaper) is some(offer) {
+    invariant does_no_harm(rects, old links, links)
+
     change = best_change(rects, links, offer.from) else continue
     if not is_cheaper(offer, change) {
+      proof changes.safe_change_keeps_trips(links, change.from, change.direction, change.to)
       links = links.changed(change.from, change.direction, change.to)
     }
 
@@ -44,6 +74,9 @@ fn take_offers(rects: [Rect], edit links: Links, take offers: List<Change>) {
 // useful change anyway, and returns the first outcome in which safe changes win back what it cut
 // off.
 fn after_risky_change(rects: [Rect], links: Links) -> Links? {
+  proved require links.point_true(rects)
+  claim if result is some(better) { does_no_harm(rects, links, better) }
+
   for from in 0..links.count() {
     is_reached = reached_from(links, from)
     for direction in Direction.all {
@@ -52,7 +85,11 @@ fn after_risky_change(rects: [Rect], links: Links) -> Links? {
       change = useful.first() else continue
       var trial = links.changed(from, direction, change.to)
       make_safe_changes(rects, edit trial)
-      if reached_from(trial, from)[former] { return trial }
+      if reached_from(trial, from)[former] {
+        proof trips.each_press_is_a_trip(links.changed(from, direction, change.to))
+        proof trips.detours_keep_trips(links, trial)
+        return trial
+      }
     }
   }
 
@@ -62,6 +99,8 @@ fn after_risky_change(rects: [Rect], links: Links) -> Links? {
 // A later change can make an earlier one needless. This puts back old links for as long as one can
 // go back without losing a trip.
 fn undo_needless_changes(before: Links, edit links: Links) {
+  claim keeps_trips(old links, links)
+
   loop {
     var has_undone = false
     for from in 0..before.count() {
@@ -77,10 +116,13 @@ fn undo_needless_changes(before: Links, edit links: Links) {
 
 // The links with this arrow put back, or none if it hasn't changed or its change is needed.
 fn with_old_link(before: Links, links: Links, from: Size, direction: Direction) -> Links? {
+  claim if result is some(undone) { keeps_trips(links, undone) }
+
   present = try links.target(from, direction)
   original = before.target(from, direction)
   if original == present { return none }
 
   undone = (copy links).changed(from, direction, original)
+  proof trips.detour_keeps_trips(links, undone, from, direction)
   if reached_from(undone, from)[present] { undone } else { none }
 }

@@ -1,0 +1,170 @@
+// What it means to get from one control to another. Only claims and proofs use this module.
+import ./geometry { Direction }
+import ./links { Links }
+
+// Where the focus is after one key is pressed.
+pub spec fn press(links: Links, from: Size, key: Direction) -> Size {
+  if from < links.count() { links.target(from, key) else from } else { from }
+}
+
+// Where the focus is after these keys are pressed in turn.
+pub spec fn press_all(links: Links, from: Size, keys: [Direction]) -> Size {
+  claim if from < links.count() { result < links.count() }
+
+  last = keys.last() else return from
+  press(links, press_all(links, from, keys[..keys.size - 1]), last)
+}
+
+pub spec data Trip { keys: List<Direction> }
+
+// Some keys take the focus from one control to the other.
+pub spec fn reaches(links: Links, from: Size, to: Size) -> Bool {
+  opaque
+  any trip: Trip { press_all(links, from, trip.keys) == to }
+}
+
+pub proof fn reaches_by(links: Links, from: Size, trip: Trip) {
+  claim reaches(links, from, press_all(links, from, trip.keys))
+}
+
+pub proof fn reaches_itself(links: Links, control: Size) {
+  claim reaches(links, control, control)
+
+  reaches_by(links, control, Trip { keys: [] })
+}
+
+pub proof fn reaches_onward(links: Links, from: Size, via: Size, key: Direction) {
+  claim if reaches(links, from, via) { reaches(links, from, press(links, via, key)) }
+
+  prove every trip: Trip {
+    if press_all(links, from, trip.keys) == via { reaches(links, from, press(links, via, key)) }
+  } by {
+    reaches_by(links, from, Trip { keys: trip.keys + [key] })
+  }
+}
+
+// No key leads from a marked control to an unmarked one.
+pub spec fn is_closed(links: Links, is_marked: [Bool]) -> Bool {
+  is_marked.size == links.count() and every from in 0..links.count() {
+    every key: Direction {
+      if is_marked[from] { is_marked[press(links, from, key)] }
+    }
+  }
+}
+
+proof fn keys_stay_inside(links: Links, is_marked: [Bool], from: Size, keys: [Direction]) {
+  require is_closed(links, is_marked), from < links.count(), is_marked[from]
+  claim is_marked[press_all(links, from, keys)]
+
+  if keys.size > 0 {
+    keys_stay_inside(links, is_marked, from, keys[..keys.size - 1])
+  }
+}
+
+pub proof fn trips_stay_inside(links: Links, is_marked: [Bool], from: Size) {
+  require is_closed(links, is_marked), from < links.count(), is_marked[from]
+  claim every to in 0..links.count() {
+    if reaches(links, from, to) { is_marked[to] }
+  }
+
+  prove every trip: Trip { is_marked[press_all(links, from, trip.keys)] } by {
+    keys_stay_inside(links, is_marked, from, trip.keys)
+  }
+}
+
+// Whoever could get from one control to another still can.
+pub spec fn keeps_trips(before: Links, after: Links) -> Bool {
+  after.count() == before.count() and every from in 0..before.count() {
+    every to in 0..before.count() {
+      if reaches(before, from, to) { reaches(after, from, to) }
+    }
+  }
+}
+
+// Every control can be reached from every other.
+pub spec fn is_connected(links: Links) -> Bool {
+  every from in 0..links.count() {
+    every to in 0..links.count() { reaches(links, from, to) }
+  }
+}
+
+proof fn reaches_onward_by(links: Links, from: Size, via: Size, keys: [Direction]) {
+  require reaches(links, from, via)
+  claim reaches(links, from, press_all(links, via, keys))
+
+  if keys.last() is some(last) {
+    earlier = keys[..keys.size - 1]
+    reaches_onward_by(links, from, via, earlier)
+    reaches_onward(links, from, press_all(links, via, earlier), last)
+  }
+}
+
+pub proof fn trips_join(links: Links, from: Size, via: Size, to: Size) {
+  claim if reaches(links, from, via) and reaches(links, via, to) { reaches(links, from, to) }
+
+  if reaches(links, from, via) {
+    prove every trip: Trip { reaches(links, from, press_all(links, via, trip.keys)) } by {
+      reaches_onward_by(links, from, via, trip.keys)
+    }
+  }
+}
+
+// The two have the same links, except perhaps for this arrow.
+pub spec fn same_but_for(before: Links, after: Links, control: Size, arrow: Direction) -> Bool {
+  after.count() == before.count() and every from in 0..before.count() {
+    every key: Direction {
+      if from != control or key != arrow { after.target(from, key) == before.target(from, key) }
+    }
+  }
+}
+
+// Each single press in `before` can be matched by some trip in `after`.
+pub spec fn has_detours(before: Links, after: Links) -> Bool {
+  after.count() == before.count() and every from in 0..before.count() {
+    every key: Direction { reaches(after, from, press(before, from, key)) }
+  }
+}
+
+proof fn keys_take_detours(before: Links, after: Links, from: Size, keys: [Direction]) {
+  require has_detours(before, after), from < before.count()
+  claim reaches(after, from, press_all(before, from, keys))
+
+  reaches_itself(after, from)
+  if keys.last() is some(last) {
+    earlier = keys[..keys.size - 1]
+    via = press_all(before, from, earlier)
+    keys_take_detours(before, after, from, earlier)
+    trips_join(after, from, via, press(before, via, last))
+  }
+}
+
+pub proof fn detours_keep_trips(before: Links, after: Links) {
+  require has_detours(before, after)
+  claim keeps_trips(before, after)
+
+  prove every from in 0..before.count() {
+    every trip: Trip { reaches(after, from, press_all(before, from, trip.keys)) }
+  } by {
+    keys_take_detours(before, after, from, trip.keys)
+  }
+}
+
+pub proof fn each_press_is_a_trip(links: Links) {
+  claim has_detours(links, links)
+
+  prove every from in 0..links.count() {
+    every key: Direction { reaches(links, from, press(links, from, key)) }
+  } by {
+    reaches_itself(links, from)
+    reaches_onward(links, from, from, key)
+  }
+}
+
+// A change to one arrow loses no trip if there's a detour to that arrow's former target.
+pub proof fn detour_keeps_trips(before: Links, after: Links, control: Size, arrow: Direction) {
+  require same_but_for(before, after, control, arrow)
+  claim if reaches(after, control, press(before, control, arrow)) { keeps_trips(before, after) }
+
+  each_press_is_a_trip(after)
+  if reaches(after, control, press(before, control, arrow)) { detours_keep_trips(before, after) }
+}
