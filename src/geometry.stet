@@ -31,10 +31,31 @@ pub fn lies_toward(from: Rect, direction: Direction, to: Rect) -> Bool {
     }
   }
 
+  // Whatever is wholly beyond an edge lies in that direction.
+  claim if is_wholly_beyond(from, direction, to) { result }
+
   match direction {
     :up => precedes(to.y, to.height, from.y, from.height)
     :down => precedes(from.y, from.height, to.y, to.height)
     :left => precedes(to.x, to.width, from.x, from.width)
     :right => precedes(from.x, from.width, to.x, to.width)
+  }
+}
+
+spec fn is_wholly_beyond(from: Rect, direction: Direction, to: Rect) -> Bool {
+  match direction {
+    :up => to.y + to.height <= from.y
+    :down => to.y >= from.y + from.height
+    :left => to.x + to.width <= from.x
+    :right => to.x >= from.x + from.width
+  }
+}
+
+// Each one lies in some direction from each other one, so they overlap little or not at all.
+pub spec fn are_apart(rects: [Rect]) -> Bool {
+  every from in 0..rects.size {
+    every to in 0..rects.size {
+      from == to or any direction: Direction { lies_toward(rects[from], direction, rects[to]) }
+    }
   }
 }

@@ -34,12 +34,17 @@ pub type Links { pub readonly rows: List<Neighbors> }
 pub fn Links.count(self) -> Size { @rows.size }
 
 pub fn Links.target(self, from: Size, direction: Direction) -> Size? {
+  require from < @rows.size
+  claim never panics
+
   @rows[from].toward(direction)
 }
 
 // The same links, but for one arrow.
 pub fn Links.changed(take self, from: Size, direction: Direction, to: Size?) -> Links {
+  require from < @rows.size
   require if to is some(control) { control < @rows.size }
+  claim never panics
 
   var rows = @rows
   rows[from].set(direction, to)
@@ -51,6 +56,17 @@ pub spec fn Links.point_true(self, rects: [Rect]) -> Bool {
   @count() == rects.size and every from in 0..@count() {
     every direction: Direction {
       if @target(from, direction) is some(to) { lies_toward(rects[from], direction, rects[to]) }
+    }
+  }
+}
+
+// An arrow has a link whenever any of `rects` lies in its direction.
+pub spec fn Links.use_every_arrow(self, rects: [Rect]) -> Bool {
+  @count() == rects.size and every from in 0..@count() {
+    every direction: Direction {
+      every to in 0..@count() {
+        if lies_toward(rects[from], direction, rects[to]) { @target(from, direction) is not none }
+      }
     }
   }
 }

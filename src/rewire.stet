@@ -1,7 +1,8 @@
 // Chooses all of a screen's links together, starting from the old ones.
 import ./changes { Change, best_change, is_cheaper, useful_changes }
-import ./geometry { Direction, Rect }
+import ./geometry { Direction, Rect, are_apart }
 import ./links { Links }
+import ./proofs/settled
 import ./routes { reached_from }
 import ./trips { is_connected, keeps_trips }
 
@@ -17,8 +18,12 @@ pub fn rewire(rects: [Rect], before: Links) -> Links {
   // Links that already connect everything come back unchanged.
   claim if is_connected(before) { result == before }
 
+  // If the controls don't overlap, none is left stranded, whatever the scores are.
+  claim if are_apart(rects) and before.use_every_arrow(rects) { is_connected(result) }
+
   var links = before
   make_safe_changes(rects, edit links)
+  proof settled.settled_links_connect(rects, links)
   while after_risky_change(rects, links) is some(better) { links = better }
   undo_needless_changes(before, edit links)
   links
@@ -28,6 +33,7 @@ pub fn rewire(rects: [Rect], before: Links) -> Links {
 spec fn does_no_harm(rects: [Rect], before: Links, after: Links) -> Bool {
   after.point_true(rects)
     and keeps_trips(before, after)
+    and (if before.use_every_arrow(rects) { after.use_every_arrow(rects) })
     and (if is_connected(before) { after == before })
 }
 
@@ -35,6 +41,7 @@ spec fn does_no_harm(rects: [Rect], before: Links, after: Links) -> Bool {
 fn make_safe_changes(rects: [Rect], edit links: Links) {
   proved require links.point_true(rects)
   claim does_no_harm(rects, old links, links)
+  claim every from in 0..rects.size { changes.is_settled(rects, links, from) }
 
   loop {
     invariant does_no_harm(rects, old links, links)
@@ -99,7 +106,14 @@ fn after_risky_change(rects: [Rect], links: Links) -> Links? {
 // A later change can make an earlier one needless. This puts back old links for as long as one can
 // go back without losing a trip.
 fn undo_needless_changes(before: Links, edit links: Links) {
+  require before.count() == links.count()
   claim keeps_trips(old links, links)
+  claim every from in 0..links.count() {
+    every key: Direction {
+      links.target(from, key) == (old links).target(from, key)
+        or links.target(from, key) == before.target(from, key)
+    }
+  }
 
   loop {
     var has_undone = false

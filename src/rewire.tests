@@ -1,7 +1,7 @@
 import ./geometry { Direction, lies_toward }
 import ./links { Neighbors }
 import ./model
-import ./old_focus { old_links }
+import ./old_focus { OldFocus, Score, old_links }
 import ./screens { Tile, rect, rects_of, scattered_tiles, separate_rects_of, sign_in }
 
 fn connects_all(links: Links) -> Bool { model.all_presses(links).all(row => not row.has(none)) }
@@ -116,4 +116,41 @@ test "one stranded control isn't traded for another" {
   // The last control's one left arrow is the only way to either of the others.
   rects = [rect(0, 0, 200, 30), rect(170, 5, 20, 20), rect(220, 0, 40, 30)]
   expect checked_rewire(rects).rows == old_links(rects).rows
+}
+
+// An old module whose scores have nothing to do with distance.
+type OddScores { seed: Int }
+
+fn OddScores.score(self, from: Rect, to: Rect) -> Score {
+  ((@seed + 31 * from.x + 7 * from.y) * (17 * to.x + 5 * to.y + 1)).floor_mod(53)
+}
+
+fn OddScores.closest(self, from: Rect, direction: Direction, rects: [Rect]) -> Size? {
+  candidates = rects.filter(to => lies_toward(from, direction, to))
+  rects.find(try candidates.min_by(to => @score(from, to)))
+}
+
+OddScores is OldFocus {
+  fn nearest(self, rects: [Rect]) -> List<Neighbors> {
+    rects.map(from => Neighbors {
+      up: @closest(from, :up, rects),
+      down: @closest(from, :down, rects),
+      left: @closest(from, :left, rects),
+      right: @closest(from, :right, rects),
+    })
+  }
+
+  fn scores(self, from: Rect, _direction: Direction, candidates: [Rect]) -> List<Score> {
+    candidates.map(to => @score(from, to))
+  }
+}
+
+test "the rules hold under another module's scores" {
+  for seed in 0..300 {
+    tiles = scattered_tiles(u64(seed), 12)
+    with OldFocus = OddScores { seed } {
+      _ = checked_rewire(rects_of(tiles))
+      expect connects_all(checked_rewire(separate_rects_of(tiles)))
+    }
+  }
 }
