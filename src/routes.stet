@@ -1,7 +1,7 @@
 // Where the arrow keys can take you, and in how many presses.
 import ./geometry { Direction }
 import ./links { Links }
-import ./trips { is_closed, press, reaches }
+import ./trips { Trip, has_no_shortcut, is_closed, is_within, press, press_all, reaches }
 
 // Marks all that can be reached from `start`. It doesn't search beyond a control that's marked
 // already, so several calls with the same marks cost no more than one search of the screen.
@@ -55,12 +55,44 @@ pub fn reached_from(links: Links, start: Size) -> List<Bool> {
 
 // For each control, the fewest presses that get there from `start`, or none if no presses do.
 pub fn presses_from(links: Links, start: Size) -> List<Int?> {
+  claim result.size == links.count()
+  claim every to, answer in result {
+    match answer {
+      some(fewest) =>
+        is_within(links, start, to, fewest) and not is_within(links, start, to, fewest - 1)
+      none => not reaches(links, start, to)
+    }
+  }
+
+  proof trips.starts_within(links, start)
   var presses = List<Int?>.filled(links.count(), none)
   presses[start] = 0
   var frontier: List<Size> = [start], count = 0
   while not frontier.is_empty() {
+    invariant presses.size == links.count() and presses[start] == 0
+    invariant every at in frontier { at < presses.size and presses[at] == count }
+    invariant every at, known in presses {
+      if known is some(n) { n <= count and is_within(links, start, at, n) }
+    }
+
+    invariant every at in 0..presses.size {
+      frontier.has(at) or has_no_shortcut(links, presses, at)
+    }
+
     count += 1
+    prove every at in frontier {
+      every key: Direction { is_within(links, start, press(links, at, key), count) }
+    } by {
+      trips.within_one_more(links, start, at, key, count)
+    }
+
     frontier = press_once_more(links, frontier, count, edit presses)
+  }
+
+  prove every trip: Trip {
+    presses[press_all(links, start, trip.keys)] is some(n) and n <= trip.keys.size
+  } by {
+    trips.no_keys_are_fewer(links, presses, start, trip.keys)
   }
 
   presses
@@ -73,6 +105,28 @@ fn press_once_more(
   count: Int,
   edit presses: List<Int?>,
 ) -> List<Size> {
+  require presses.size == links.count()
+  claim presses.size == links.count()
+  claim every at, known in presses {
+    if result.has(at) {
+      (old presses)[at] is none and known == count
+    } else {
+      known == (old presses)[at]
+    }
+  }
+
+  claim every to in result {
+    to < presses.size and any from in frontier {
+      any key: Direction { press(links, from, key) == to }
+    }
+  }
+
+  claim every from in frontier {
+    from < presses.size and every key: Direction {
+      presses[press(links, from, key)] is not none or press(links, from, key) == from
+    }
+  }
+
   var found = List<Size>()
   for from in frontier {
     for direction in Direction.all {

@@ -23,6 +23,13 @@ pub spec fn reaches(links: Links, from: Size, to: Size) -> Bool {
   any trip: Trip { press_all(links, from, trip.keys) == to }
 }
 
+// The trip can be made in this many presses, or fewer.
+pub spec fn is_within(links: Links, from: Size, to: Size, presses: Int) -> Bool {
+  any trip: Trip {
+    trip.keys.size <= presses and press_all(links, from, trip.keys) == to
+  }
+}
+
 pub proof fn reaches_by(links: Links, from: Size, trip: Trip) {
   claim reaches(links, from, press_all(links, from, trip.keys))
 }
@@ -167,4 +174,40 @@ pub proof fn detour_keeps_trips(before: Links, after: Links, control: Size, arro
 
   each_press_is_a_trip(after)
   if reaches(after, control, press(before, control, arrow)) { detours_keep_trips(before, after) }
+}
+
+pub proof fn starts_within(links: Links, control: Size) {
+  claim is_within(links, control, control, 0)
+
+  prove press_all(links, control, Trip { keys: [] }.keys) == control
+}
+
+pub proof fn within_one_more(links: Links, from: Size, via: Size, key: Direction, presses: Int) {
+  claim if is_within(links, from, via, presses - 1) {
+    is_within(links, from, press(links, via, key), presses)
+  }
+
+  prove every trip: Trip {
+    press_all(links, from, Trip { keys: trip.keys + [key] }.keys)
+      == press(links, press_all(links, from, trip.keys), key)
+  }
+}
+
+// If this control has a count, so has each of its targets, and that's at most one more.
+pub spec fn has_no_shortcut(links: Links, presses: [Int?], from: Size) -> Bool {
+  presses.size == links.count() and from < links.count() and every key: Direction {
+    if presses[from] is some(here) {
+      presses[press(links, from, key)] is some(there) and there <= here + 1
+    }
+  }
+}
+
+pub proof fn no_keys_are_fewer(links: Links, presses: [Int?], start: Size, keys: [Direction]) {
+  require start < links.count(), presses.size == links.count(), presses[start] == 0
+  require every from in 0..links.count() { has_no_shortcut(links, presses, from) }
+  claim presses[press_all(links, start, keys)] is some(count) and count <= keys.size
+
+  if keys.size > 0 {
+    no_keys_are_fewer(links, presses, start, keys[..keys.size - 1])
+  }
 }

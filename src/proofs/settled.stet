@@ -7,13 +7,7 @@
 import ../changes { is_safe, is_settled, is_useful }
 import ../geometry { Direction, Rect, are_apart, lies_toward }
 import ../links { Links }
-import ../trips { Trip, is_connected, press, press_all, reaches }
-
-spec fn is_within(links: Links, from: Size, to: Size, presses: Int) -> Bool {
-  any trip: Trip {
-    trip.keys.size <= presses and press_all(links, from, trip.keys) == to
-  }
-}
+import ../trips { Trip, is_connected, is_within, press, press_all, reaches }
 
 // Of the first `count` controls, all that `hub` reaches are this near to the origin.
 spec fn all_within(links: Links, origin: Size, hub: Size, count: Size, presses: Int) -> Bool {
