@@ -122,7 +122,6 @@ fn priced(
     cost: scores[at] - present,
   })
 
-  prove every at, to in targets { changes[at].to == to }
   changes.sorted_by(change => change.cost)
 }
 
@@ -147,10 +146,9 @@ fn first_safe(links: Links, from: Size, direction: Direction, changes: [Change])
 
   // What an unsafe change marks doesn't lead to the former target, so later searches can skip it.
   var is_marked = reached_from(without_arrow, from)
-  for at, change in changes {
+  for change in changes {
     invariant trips.is_closed(without_arrow, is_marked)
     invariant is_marked[former] == reaches(without_arrow, from, former)
-    invariant every tried in changes[..at] { not is_safe(links, from, direction, tried.to) }
 
     mark_reached(without_arrow, change.to, edit is_marked)
     if is_marked[former] { return change }

@@ -44,8 +44,6 @@ fn make_safe_changes(rects: [Rect], edit links: Links) {
   claim every from in 0..rects.size { changes.is_settled(rects, links, from) }
 
   loop {
-    invariant does_no_harm(rects, old links, links)
-
     var offers = List<Change>()
     for from in 0..links.count() {
       if best_change(rects, links, from) is some(change) { offers.push(change) }

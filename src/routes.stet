@@ -12,11 +12,9 @@ pub fn mark_reached(links: Links, start: Size, edit is_marked: List<Bool>) {
     is_marked[to] == ((old is_marked)[to] or reaches(links, start, to))
   }
 
-  proof trips.reaches_itself(links, start)
   is_marked[start] = true
   var pending: List<Size> = [start]
   while pending.pop() is some(from) {
-    invariant is_marked.size == links.count() and is_marked[start]
     invariant every at in pending { at < links.count() and reaches(links, start, at) }
     invariant every at in 0..links.count() {
       if (old is_marked)[at] { is_marked[at] } else if is_marked[at] { reaches(links, start, at) }
@@ -64,12 +62,10 @@ pub fn presses_from(links: Links, start: Size) -> List<Int?> {
     }
   }
 
-  proof trips.starts_within(links, start)
   var presses = List<Int?>.filled(links.count(), none)
   presses[start] = 0
   var frontier: List<Size> = [start], count = 0
   while not frontier.is_empty() {
-    invariant presses.size == links.count() and presses[start] == 0
     invariant every at in frontier { at < presses.size and presses[at] == count }
     invariant every at, known in presses {
       if known is some(n) { n <= count and is_within(links, start, at, n) }

@@ -34,11 +34,7 @@ pub proof fn reaches_by(links: Links, from: Size, trip: Trip) {
   claim reaches(links, from, press_all(links, from, trip.keys))
 }
 
-pub proof fn reaches_itself(links: Links, control: Size) {
-  claim reaches(links, control, control)
-
-  reaches_by(links, control, Trip { keys: [] })
-}
+pub proof fn reaches_itself(links: Links, control: Size) { claim reaches(links, control, control) }
 
 pub proof fn reaches_onward(links: Links, from: Size, via: Size, key: Direction) {
   claim if reaches(links, from, via) { reaches(links, from, press(links, via, key)) }
@@ -59,24 +55,13 @@ pub spec fn is_closed(links: Links, is_marked: [Bool]) -> Bool {
   }
 }
 
-proof fn keys_stay_inside(links: Links, is_marked: [Bool], from: Size, keys: [Direction]) {
-  require is_closed(links, is_marked), from < links.count(), is_marked[from]
-  claim is_marked[press_all(links, from, keys)]
-
-  if keys.size > 0 {
-    keys_stay_inside(links, is_marked, from, keys[..keys.size - 1])
-  }
-}
-
 pub proof fn trips_stay_inside(links: Links, is_marked: [Bool], from: Size) {
   require is_closed(links, is_marked), from < links.count(), is_marked[from]
   claim every to in 0..links.count() {
     if reaches(links, from, to) { is_marked[to] }
   }
 
-  prove every trip: Trip { is_marked[press_all(links, from, trip.keys)] } by {
-    keys_stay_inside(links, is_marked, from, trip.keys)
-  }
+  prove every trip: Trip { is_marked[press_all(links, from, trip.keys)] }
 }
 
 // Whoever could get from one control to another still can.
@@ -162,7 +147,6 @@ pub proof fn each_press_is_a_trip(links: Links) {
   prove every from in 0..links.count() {
     every key: Direction { reaches(links, from, press(links, from, key)) }
   } by {
-    reaches_itself(links, from)
     reaches_onward(links, from, from, key)
   }
 }
@@ -174,12 +158,6 @@ pub proof fn detour_keeps_trips(before: Links, after: Links, control: Size, arro
 
   each_press_is_a_trip(after)
   if reaches(after, control, press(before, control, arrow)) { detours_keep_trips(before, after) }
-}
-
-pub proof fn starts_within(links: Links, control: Size) {
-  claim is_within(links, control, control, 0)
-
-  prove press_all(links, control, Trip { keys: [] }.keys) == control
 }
 
 pub proof fn within_one_more(links: Links, from: Size, via: Size, key: Direction, presses: Int) {

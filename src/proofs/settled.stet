@@ -24,18 +24,10 @@ proof fn some_trip_is_longest(links: Links, origin: Size, hub: Size, count: Size
     last = count - 1
     some_trip_is_longest(links, origin, hub, last)
     trips.trips_join(links, origin, hub, last)
-    prove every longest: Trip {
-      every trip: Trip {
-        if all_within(links, origin, hub, last, longest.keys.size)
-            and press_all(links, origin, trip.keys) == last {
-          all_within(links, origin, hub, count, longest.keys.size)
-            or all_within(links, origin, hub, count, trip.keys.size)
-        }
-      }
-    }
   }
 }
 
+// A trip that's too short to go beyond `far` uses none of its arrows.
 proof fn short_trip_avoids(
   links: Links,
   origin: Size,
@@ -68,7 +60,6 @@ proof fn farthest_within(links: Links, origin: Size, hub: Size, presses: Int) {
   claim any far in 0..links.count() { is_farthest(links, origin, hub, far) }
   decreases presses
 
-  trips.reaches_itself(links, hub)
   if all_within(links, origin, hub, links.count(), presses - 1) {
     farthest_within(links, origin, hub, presses - 1)
   } else {
@@ -84,8 +75,8 @@ proof fn farthest_within(links: Links, origin: Size, hub: Size, presses: Int) {
           }
         }
       } by {
+        // The same keys still work without that arrow.
         short_trip_avoids(links, origin, far, arrow, trip.keys)
-        trips.reaches_by(links.changed(far, arrow, none), origin, trip)
       }
     }
   }
@@ -177,8 +168,6 @@ proof fn walk_back(
 
   next = press(links, at, direction.opposite)
   trips.reaches_onward(links, other, at, direction.opposite)
-  prove lies_toward(rects[at], direction.opposite, rects[from])
-  prove lies_toward(rects[at], direction.opposite, rects[next])
   if lies_toward(rects[from], direction, rects[next]) {
     walk_back(rects, links, from, direction, other, next)
   }
@@ -229,8 +218,10 @@ proof fn one_arrow_is_free(
   }
 
   trips.reaches_onward(links, hub, far, first)
-  trips.reaches_onward(links, hub, far, second)
   trips.trips_join(without_first, far, hub, press(links, far, first))
+
+  // Likewise, the detour for the second arrow goes by way of the hub.
+  trips.reaches_onward(links, hub, far, second)
   trips.trips_join(without_second, far, hub, press(links, far, second))
 }
 
@@ -247,12 +238,12 @@ proof fn farthest_reaches(
   claim reaches(links, far, other)
 
   if not reaches(links, far, other) {
+    // `far` can get back to the hub, and `other` is in a group that's cut off from it both ways.
     every_trip_has_a_return(rects, links, hub, far)
     every_trip_has_a_return(rects, links, other, far)
+
     trips.reaches_itself(links, other)
     walk_back(rects, links, far, direction, other, other)
-    prove is_useful(rects, links, far, direction, other)
-    prove not is_safe(links, far, direction, other)
     prove every to in 0..rects.size {
       every second: Direction {
         if second != direction and reaches(links, other, to) {
@@ -264,7 +255,6 @@ proof fn farthest_reaches(
       trips.trips_join(links, far, to, other)
       one_arrow_is_free(links, hub, far, direction, second)
       prove is_safe(links, far, second, to)
-      prove not is_useful(rects, links, far, second, to)
     }
   }
 }
@@ -277,7 +267,6 @@ pub proof fn settled_links_connect(rects: [Rect], links: Links) {
     prove every hub in 0..rects.size {
       every other in 0..rects.size { reaches(links, hub, other) }
     } by {
-      trips.reaches_itself(links, hub)
       some_control_is_farthest(links, hub, hub)
       prove every far in 0..rects.size {
         every direction: Direction {
