@@ -12,6 +12,9 @@
   at all. Rules 1 and 2 then win: the command links what it can, names what's left and exits with 1.
   And if the old module gives a link that breaks rule 1, then rules 3 and 4 might demand keeping
   it, so the command names that link and stops.
+- **Is a best effort enough where controls overlap?** There the search can miss a wiring that
+  exists, and then exits with 1. On random piles of 3 to 9 controls that needed mending and could be
+  mended, it missed about 1 in 250. An exhaustive search would take exponential time.
 
 ## Rules that must always hold
 1. An arrow takes me to a control that lies in that direction.
@@ -20,3 +23,16 @@
 4. If my old links already connected everything, none of them changes.
 5. If my controls don't overlap, I can get from every one to every other.
 6. A keypress count is the fewest presses that make the trip.
+
+## Other rules
+- Disabled controls are left out before the old module is asked, so they have no links of their
+  own, and no old trip goes through one.
+- Arrows don't wrap around. One with nothing in its direction leaves the focus where it is.
+- The old module gives a tie to the earlier control in the file. Of two changes that cost the same,
+  the one with the lower score comes first, and then the earlier control's.
+- A control is stranded if it's outside the largest group whose members all reach each other. Of
+  two such groups, the one with the earliest control counts as the largest.
+- Each version's mean and most keypresses cover the trips that are possible under that version.
+- A layout is refused if it has an unknown field, a blank id, a width or a height below 1, or a
+  number that isn't a signed 32-bit integer.
+- A layout with no enabled control, or just one, counts as connected.
