@@ -28,6 +28,8 @@
 - Disabled controls are left out before the old module is asked, so they have no links of their
   own, and no old trip goes through one.
 - Arrows don't wrap around. One with nothing in its direction leaves the focus where it is.
+- The old module may leave an arrow unlinked though something lies that way. It's only given a link
+  if that makes a new trip possible, and that change costs the whole score.
 - The old module gives a tie to the earlier control in the file. Of two changes that cost the same,
   the one with the lower score comes first, and then the earlier control's.
 - A control is stranded if it's outside the largest group whose members all reach each other. Of

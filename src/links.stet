@@ -60,17 +60,6 @@ pub spec fn Links.point_true(self, rects: [Rect]) -> Bool {
   }
 }
 
-// An arrow has a link whenever any of `rects` lies in its direction.
-pub spec fn Links.use_every_arrow(self, rects: [Rect]) -> Bool {
-  @count() == rects.size and every from in 0..@count() {
-    every direction: Direction {
-      every to in 0..@count() {
-        if lies_toward(rects[from], direction, rects[to]) { @target(from, direction) is not none }
-      }
-    }
-  }
-}
-
 pub data WrongLink { from: Size, direction: Direction }
 
 // Checks links that come from outside.

@@ -18,8 +18,8 @@ pub fn rewire(rects: [Rect], before: Links) -> Links {
   // Links that already connect everything come back unchanged.
   claim if is_connected(before) { result == before }
 
-  // If the controls don't overlap, none is left stranded, whatever the scores are.
-  claim if are_apart(rects) and before.use_every_arrow(rects) { is_connected(result) }
+  // If the controls don't overlap, none is left stranded, whatever the old links and scores are.
+  claim if are_apart(rects) { is_connected(result) }
 
   var links = before
   make_safe_changes(rects, edit links)
@@ -33,7 +33,6 @@ pub fn rewire(rects: [Rect], before: Links) -> Links {
 spec fn does_no_harm(rects: [Rect], before: Links, after: Links) -> Bool {
   after.point_true(rects)
     and keeps_trips(before, after)
-    and (if before.use_every_arrow(rects) { after.use_every_arrow(rects) })
     and (if is_connected(before) { after == before })
 }
 

@@ -2,7 +2,7 @@ import ./geometry { Direction, lies_toward }
 import ./links { Neighbors }
 import ./model
 import ./old_focus { OldFocus, Score, old_links }
-import ./screens { Tile, rect, rects_of, scattered_tiles, separate_rects_of, sign_in }
+import ./screens { Tile, rect, rects_of, scattered_tiles, separate_rects_of, sign_in, thinned }
 
 fn connects_all(links: Links) -> Bool { model.all_presses(links).all(row => not row.has(none)) }
 
@@ -153,4 +153,25 @@ test "the rules hold under another module's scores" {
       expect connects_all(checked_rewire(separate_rects_of(tiles)))
     }
   }
+}
+
+test "controls are connected even if the old module links no arrow" {
+  OldFocus.nearest.answer_next(List.filled(3, Neighbors {}))
+  expect checked_rewire(sign_in()).rows
+    == [Neighbors { down: 2 }, Neighbors { up: 0 }, Neighbors { up: 1 }]
+}
+
+test "the rules hold whichever arrows the old module leaves unlinked" {
+  for seed in 0..300 {
+    rects = separate_rects_of(scattered_tiles(u64(seed), 15))
+    OldFocus.nearest.answer_next(thinned(old_links(rects), u64(seed)).rows)
+    expect connects_all(checked_rewire(rects))
+  }
+}
+
+test "an arrow that the old module leaves unlinked stays so, if all is connected without it" {
+  rects = [rect(0, 0, 10, 10), rect(20, 20, 10, 10)]
+  rows = [Neighbors { down: 1 }, Neighbors { left: 0 }]
+  OldFocus.nearest.answer_next(copy rows)
+  expect checked_rewire(rects).rows == rows
 }

@@ -1,6 +1,7 @@
 // Screens for the other tests.
 import random
-import ./geometry { Length, Rect }
+import ./geometry { Direction, Length, Rect }
+import ./links { Links }
 
 pub fn rect(x: i32, y: i32, width: Length, height: Length) -> Rect { Rect { x, y, width, height } }
 
@@ -46,4 +47,16 @@ pub fn scattered_tiles(seed: u64, count: Size) -> List<Tile> {
     width: i32(1 + rng.below(12)),
     height: i32(1 + rng.below(6)),
   })
+}
+
+// The same links, with about half of them taken away.
+pub fn thinned(links: Links, seed: u64) -> Links {
+  var rng = random.new(seed), kept = copy links
+  for from in 0..links.count() {
+    for direction in Direction.all {
+      if rng.below(2) == 0 { kept = kept.changed(from, direction, none) }
+    }
+  }
+
+  kept
 }

@@ -120,8 +120,26 @@ proof fn one_arrow_is_spare(
   }
 }
 
-spec fn is_well_linked(rects: [Rect], links: Links) -> Bool {
-  are_apart(rects) and links.point_true(rects) and links.use_every_arrow(rects)
+spec fn is_at_rest(rects: [Rect], links: Links) -> Bool {
+  are_apart(rects)
+    and links.point_true(rects)
+    and every from in 0..rects.size { is_settled(rects, links, from) }
+}
+
+// An arrow with no link is safe to point anywhere, so it's only left that way if it's of no use.
+proof fn unlinked_arrow_is_needless(
+  rects: [Rect],
+  links: Links,
+  from: Size,
+  direction: Direction,
+  to: Size,
+) {
+  require is_at_rest(rects, links), from < rects.size, to < rects.size
+  require lies_toward(rects[from], direction, rects[to])
+  claim if links.target(from, direction) is none { reaches(links, from, to) }
+
+  trips.reaches_itself(links.changed(from, direction, none), from)
+  prove if links.target(from, direction) is none { is_safe(links, from, direction, to) }
 }
 
 spec fn lead(from: Rect, direction: Direction, to: Rect) -> Int {
@@ -160,21 +178,21 @@ proof fn walk_back(
   other: Size,
   at: Size,
 ) {
-  require is_well_linked(rects, links), from < rects.size, at < rects.size
+  require is_at_rest(rects, links), from < rects.size, at < rects.size
   require not reaches(links, other, from), reaches(links, other, at)
   require lies_toward(rects[from], direction, rects[at])
   claim is_seen_another_way(rects, links, from, direction, other)
   decreases lead(rects[from], direction, rects[at])
+
+  // The arrow back has a link, or else there'd be a trip to `from`.
+  unlinked_arrow_is_needless(rects, links, at, direction.opposite, from)
+  trips.trips_join(links, other, at, from)
 
   next = press(links, at, direction.opposite)
   trips.reaches_onward(links, other, at, direction.opposite)
   if lies_toward(rects[from], direction, rects[next]) {
     walk_back(rects, links, from, direction, other, next)
   }
-}
-
-spec fn is_at_rest(rects: [Rect], links: Links) -> Bool {
-  is_well_linked(rects, links) and every from in 0..rects.size { is_settled(rects, links, from) }
 }
 
 proof fn every_trip_has_a_return(rects: [Rect], links: Links, origin: Size, hub: Size) {
@@ -261,9 +279,9 @@ proof fn farthest_reaches(
 
 pub proof fn settled_links_connect(rects: [Rect], links: Links) {
   require links.point_true(rects), every from in 0..rects.size { is_settled(rects, links, from) }
-  claim if are_apart(rects) and links.use_every_arrow(rects) { is_connected(links) }
+  claim if are_apart(rects) { is_connected(links) }
 
-  if is_well_linked(rects, links) {
+  if are_apart(rects) {
     prove every hub in 0..rects.size {
       every other in 0..rects.size { reaches(links, hub, other) }
     } by {
