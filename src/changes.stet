@@ -5,7 +5,7 @@
 // that arrow has a detour.
 import ./geometry { Direction, Rect, lies_toward }
 import ./links { Links }
-import ./old_focus { OldFocus, Score }
+import ./old_focus { Score, old_scores }
 import ./routes { mark_reached, reached_from }
 import ./trips { keeps_trips, press, reaches }
 
@@ -69,15 +69,19 @@ pub fn useful_changes(
 ) -> List<Change> {
   proved require is_reached.size == rects.size,
     every to, mark in is_reached { mark == reaches(links, from, to) }
-  claim every change in result {
-    change.from == from
-      and change.direction == direction
-      and is_useful(rects, links, from, direction, change.to)
+  claim if succeeds {
+    every change in result {
+      change.from == from
+        and change.direction == direction
+        and is_useful(rects, links, from, direction, change.to)
+    }
   }
 
-  claim every to in 0..rects.size {
-    if is_useful(rects, links, from, direction, to) {
-      any change in result { change.to == to }
+  claim if succeeds {
+    every to in 0..rects.size {
+      if is_useful(rects, links, from, direction, to) {
+        any change in result { change.to == to }
+      }
     }
   }
 
@@ -102,18 +106,22 @@ fn priced(
   direction: Direction,
   targets: [Size],
 ) -> List<Change> {
-  claim every change in result {
-    change.from == from and change.direction == direction and targets.has(change.to)
+  claim if succeeds {
+    every change in result {
+      change.from == from and change.direction == direction and targets.has(change.to)
+    }
   }
 
-  claim every to in targets {
-    any change in result { change.to == to }
+  claim if succeeds {
+    every to in targets {
+      any change in result { change.to == to }
+    }
   }
 
   if targets.is_empty() { return [] }
 
   present = present_score(rects, links, from, direction)
-  scores = OldFocus.scores(rects[from], direction, targets.map(to => rects[to]))
+  scores = old_scores(rects[from], direction, targets.map(to => rects[to]))
   changes = List.filled_by(targets.size, at => Change {
     from,
     direction,
@@ -127,7 +135,7 @@ fn priced(
 
 fn present_score(rects: [Rect], links: Links, from: Size, direction: Direction) -> Score {
   to = links.target(from, direction) else return 0
-  OldFocus.scores(rects[from], direction, [rects[to]])[0]
+  old_scores(rects[from], direction, [rects[to]])[0]
 }
 
 // The first of these changes to one arrow that's safe.
@@ -160,12 +168,12 @@ fn first_safe(links: Links, from: Size, direction: Direction, changes: [Change])
 // The cheapest change to any of this control's arrows that's both useful and safe.
 pub fn best_change(rects: [Rect], links: Links, from: Size) -> Change? {
   require links.count() == rects.size
-  claim if result is some(change) {
+  claim if succeeds and result is some(change) {
     is_useful(rects, links, change.from, change.direction, change.to)
       and is_safe(links, change.from, change.direction, change.to)
   }
 
-  claim if result is none { is_settled(rects, links, from) }
+  claim if succeeds and result is none { is_settled(rects, links, from) }
 
   is_reached = reached_from(links, from)
   var best: Change? = none

@@ -66,6 +66,14 @@ pub data WrongLink { from: Size, direction: Direction }
 pub fn Links.checked(rows: [Neighbors], rects: [Rect]) -> Links {
   require rows.size == rects.size
   claim if succeeds { result.point_true(rects) and result.rows == rows }
+  claim if fails {
+    any from in 0..rows.size {
+      any direction: Direction {
+        rows[from].toward(direction) is some(to)
+          and not (to < rects.size and lies_toward(rects[from], direction, rects[to]))
+      }
+    }
+  }
 
   for from, row in rows {
     for direction in Direction.all {

@@ -5,7 +5,8 @@ import cli
 import io
 import json
 import ./layout { DuplicateId, Layout }
-import ./old_focus { old_links }
+import ./links { WrongLink }
+import ./old_focus { BadAnswer, old_links }
 import ./report { Report }
 import ./rewire { rewire }
 import ./survey
@@ -18,7 +19,7 @@ data Options {
 
 Options is cli.Cli { file as "LAYOUT", from as "--from ID" }
 
-type Failure = bad_input(LogLine) | output_lost(LogLine) | bad_old_link(LogLine)
+type Failure = bad_input(LogLine) | output_lost(LogLine) | bad_old_module(LogLine)
 
 fn read_layout(file: cli.FileOrDash?) -> Layout {
   Layout.parse(io.reader_or_stdin(file?.path()).read_all()) catch e {
@@ -40,19 +41,35 @@ fn find_start(layout: Layout, from: Text?) -> Size? {
   start
 }
 
+fn bad_answer_text(answer: BadAnswer) -> LogLine {
+  match answer {
+    :row_count(given, wanted) => "the old module's list of links has size {given}, not {wanted}"
+    :score_count(given, wanted) => "the old module's list of scores has size {given}, not {wanted}"
+    :negative_score(score) => "the old module gave the negative score {score}"
+  }
+}
+
+fn make_report(layout: Layout) -> Report {
+  rects = layout.rects()
+  {
+    before = old_links(rects)
+    Report { layout, before, after: rewire(rects, before) }
+  } catch e {
+    fail Failure.bad_old_module(match e {
+      BadAnswer(answer) => bad_answer_text(answer)
+      WrongLink(wrong) => {
+        id = layout.enabled[wrong.from].id
+        "the old module's {wrong.direction} link from {id} doesn't lead that way"
+      }
+    })
+  }
+}
+
 // Returns whether the new links connect everything.
 fn run(options: Options) -> Bool {
   layout = read_layout(options.file)
   start = find_start(layout, options.from)
-  rects = layout.rects()
-  before = old_links(rects) catch wrong {
-    id = layout.enabled[wrong.from].id
-    fail Failure.bad_old_link(
-      "the old module's {wrong.direction} link from {id} doesn't lead that way"
-    )
-  }
-
-  report = Report { layout, before, after: rewire(rects, before) }
+  report = make_report(layout)
   io.write_stdout(report.render(start)) catch e {
     fail Failure.output_lost("the output is incomplete: {e}")
   }
@@ -66,7 +83,7 @@ fn main() -> u8 {
     return match failure {
       :bad_input(message) => io.report(2, "arrows: {message}")
       :output_lost(message) => io.report(3, "arrows: {message}")
-      :bad_old_link(message) => io.report(4, "arrows: {message}")
+      :bad_old_module(message) => io.report(4, "arrows: {message}")
     }
   }
 

@@ -2,6 +2,7 @@
 import ./changes { Change, best_change, is_cheaper, useful_changes }
 import ./geometry { Direction, Rect, are_apart }
 import ./links { Links }
+import ./old_focus { old_scores }
 import ./proofs/settled
 import ./routes { reached_from }
 import ./trips { is_connected, keeps_trips }
@@ -10,16 +11,19 @@ pub fn rewire(rects: [Rect], before: Links) -> Links {
   proved require before.point_true(rects)
 
   // An arrow leads to a control that lies in that direction.
-  claim result.point_true(rects)
+  claim if succeeds { result.point_true(rects) }
 
   // Any pair that was reachable stays reachable.
-  claim keeps_trips(before, result)
+  claim if succeeds { keeps_trips(before, result) }
 
   // Links that already connect everything come back unchanged.
-  claim if is_connected(before) { result == before }
+  claim if succeeds and is_connected(before) { result == before }
 
   // If the controls don't overlap, none is left stranded, whatever the old links and scores are.
-  claim if are_apart(rects) { is_connected(result) }
+  claim if succeeds and are_apart(rects) { is_connected(result) }
+
+  // It only gives up if the old module's scores can't be used.
+  claim if fails { old_scores failed _ }
 
   var links = before
   make_safe_changes(rects, edit links)
@@ -40,7 +44,9 @@ spec fn does_no_harm(rects: [Rect], before: Links, after: Links) -> Bool {
 fn make_safe_changes(rects: [Rect], edit links: Links) {
   proved require links.point_true(rects)
   claim does_no_harm(rects, old links, links)
-  claim every from in 0..rects.size { changes.is_settled(rects, links, from) }
+  claim if succeeds {
+    every from in 0..rects.size { changes.is_settled(rects, links, from) }
+  }
 
   loop {
     var offers = List<Change>()
@@ -79,7 +85,7 @@ fn take_offers(rects: [Rect], edit links: Links, take offers: List<Change>) {
 // off.
 fn after_risky_change(rects: [Rect], links: Links) -> Links? {
   proved require links.point_true(rects)
-  claim if result is some(better) { does_no_harm(rects, links, better) }
+  claim if succeeds and result is some(better) { does_no_harm(rects, links, better) }
 
   for from in 0..links.count() {
     is_reached = reached_from(links, from)

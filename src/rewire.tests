@@ -140,8 +140,8 @@ OddScores is OldFocus {
     })
   }
 
-  fn scores(self, from: Rect, _direction: Direction, candidates: [Rect]) -> List<Score> {
-    candidates.map(to => @score(from, to))
+  fn scores(self, from: Rect, _direction: Direction, candidates: [Rect]) -> List<Int> {
+    candidates.map(to => Int(@score(from, to)))
   }
 }
 
