@@ -1,5 +1,6 @@
 // A slow, plain account of trips, which shares no search with the program.
 import ./links { Links }
+import ./survey { Stranded, Trouble }
 
 // The fewest presses from each control to each other, by the Floyd-Warshall algorithm.
 pub fn all_presses(links: Links) -> List<List<Int?>> {
@@ -25,4 +26,35 @@ pub fn all_presses(links: Links) -> List<List<Int?>> {
   }
 
   presses
+}
+
+// The controls outside the largest group. Of equal groups, the one with the earliest control wins.
+pub fn stranded(links: Links) -> List<Stranded> {
+  is_trip = all_presses(links).map(row => row.map(presses => presses is not none))
+  var hub = 0, largest = 0
+  for control in 0..is_trip.size {
+    var size = 0
+    for other in 0..is_trip.size {
+      if is_trip[control][other] and is_trip[other][control] { size += 1 }
+    }
+
+    if size > largest {
+      hub = control
+      largest = size
+    }
+  }
+
+  var list = List<Stranded>()
+  for control in 0..is_trip.size {
+    trouble: Trouble = match (is_trip[hub][control], is_trip[control][hub]) {
+      (true, true) => continue
+      (true, false) => :no_way_back
+      (false, true) => :no_way_in
+      (false, false) => :isolated
+    }
+
+    list.push(Stranded { control, trouble })
+  }
+
+  list
 }

@@ -51,6 +51,98 @@ pub fn reached_from(links: Links, start: Size) -> List<Bool> {
   is_reached
 }
 
+// For each control, whether `goal` can be reached from it.
+pub fn leading_to(links: Links, goal: Size) -> List<Bool> {
+  claim result.size == links.count()
+  claim every from in 0..links.count() { result[from] == reaches(links, from, goal) }
+
+  sources = sources_of(links)
+  var is_marked = List.filled(links.count(), false), pending: List<Size> = [goal]
+  is_marked[goal] = true
+  proof trips.reaches_itself(links, goal)
+  while pending.pop() is some(to) {
+    invariant is_marked.size == links.count() and is_marked[goal]
+    invariant every at in pending { at < links.count() and reaches(links, at, goal) }
+    invariant every at, mark in is_marked {
+      if mark { reaches(links, at, goal) }
+    }
+
+    invariant every from in 0..links.count() {
+      every key: Direction {
+        next = press(links, from, key)
+        if is_marked[next] and not pending.has(next) { is_marked[from] }
+      }
+    }
+
+    prove every from in sources[to] { reaches(links, from, goal) } by {
+      trips.each_press_is_a_trip(links)
+      trips.trips_join(links, from, to, goal)
+    }
+
+    mark_all(sources[to], edit is_marked, edit pending)
+  }
+
+  spec is_cut_off = is_marked.map(mark => not mark)
+  prove is_closed(links, is_cut_off)
+  prove every from in 0..links.count() {
+    if is_cut_off[from] { not reaches(links, from, goal) }
+  } by {
+    trips.trips_stay_inside(links, is_cut_off, from)
+  }
+
+  is_marked
+}
+
+// Marks these controls, and adds the newly marked ones to `pending`.
+fn mark_all(controls: [Size], edit is_marked: List<Bool>, edit pending: List<Size>) {
+  claim is_marked.size == (old is_marked).size
+  claim every at, mark in is_marked { mark == ((old is_marked)[at] or controls.has(at)) }
+  claim every at in old pending { pending.has(at) }
+  claim every at in pending { (old pending).has(at) or controls.has(at) }
+  claim every at, mark in is_marked {
+    if mark and not (old is_marked)[at] { pending.has(at) }
+  }
+
+  for control in controls {
+    if not is_marked[control] {
+      is_marked[control] = true
+      pending.push(control)
+    }
+  }
+}
+
+// For each control, those that have an arrow to it.
+fn sources_of(links: Links) -> List<List<Size>> {
+  claim are_sources(links, result, links.count())
+
+  var sources = List.filled(links.count(), List<Size>())
+  for from in 0..links.count() {
+    invariant are_sources(links, sources, from)
+
+    for direction in Direction.all {
+      if links.target(from, direction) is some(to) { sources[to].push(from) }
+    }
+  }
+
+  sources
+}
+
+// Each source is real, and the arrows of the first `count` controls are all there.
+spec fn are_sources(links: Links, sources: [List<Size>], count: Int) -> Bool {
+  sources.size == links.count()
+    and count <= links.count()
+    and (every to, list in sources {
+      every from in list {
+        from < links.count() and any key: Direction { press(links, from, key) == to }
+      }
+    })
+    and every from in 0..count {
+      every key: Direction {
+        if links.target(from, key) is some(to) { sources[to].has(from) }
+      }
+    }
+}
+
 // For each control, the fewest presses that get there from `start`, or none if no presses do.
 pub fn presses_from(links: Links, start: Size) -> List<Int?> {
   claim result.size == links.count()

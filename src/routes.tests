@@ -8,11 +8,13 @@ test "a stranded control has no count" {
   expect presses_from(links, 1) == [1, 0, 1]
 }
 
-test "both searches agree with the model" (tiles: List<Tile>) {
+test "the searches agree with the model" (tiles: List<Tile>) {
   links = old_links(rects_of(tiles))
-  for start, expected in model.all_presses(links) {
+  all_presses = model.all_presses(links)
+  for start, expected in all_presses {
     expect presses_from(links, start) == expected
     expect reached_from(links, start) == expected.map(count => count is not none)
+    expect leading_to(links, start) == all_presses.map(row => row[start] is not none)
   }
 }
 

@@ -2,7 +2,8 @@
 import graph { Graph }
 import ./geometry { Direction }
 import ./links { Links }
-import ./routes { presses_from }
+import ./routes { leading_to, presses_from, reached_from }
+import ./trips { is_connected, reaches }
 
 // The keypress counts of some trips. A trip goes from one control to a different one.
 pub data Tally { trips: Int = 0, presses: Int = 0, longest: Int = 0 }
@@ -48,9 +49,22 @@ pub type Trouble = no_way_in | no_way_back | isolated
 
 pub data Stranded { control: Size, trouble: Trouble }
 
-// The controls outside the main group, which is the largest whose members all reach each other. A
-// tie goes to the group with the earliest control.
+// The controls outside the main group.
 pub fn stranded(links: Links) -> List<Stranded> {
+  claim result.is_empty() == is_connected(links)
+  claim links.count() == 0 or any hub in 0..links.count() { are_cut_off_from(links, hub, result) }
+
+  if links.count() == 0 { return [] }
+  hub = first_of_main_group(links)
+  proof trips.one_hub_connects_all(links, hub)
+  cut_off_from(links, hub)
+}
+
+// The main group is the largest whose members all reach each other. A tie goes to the group with
+// the earliest control.
+fn first_of_main_group(links: Links) -> Size {
+  require links.count() > 0
+
   arrows = Graph.of(links.rows, (edges, row) => {
     for direction in Direction.all {
       if row.toward(direction) is some(to) { edges.add(to) }
@@ -58,17 +72,48 @@ pub fn stranded(links: Links) -> List<Stranded> {
   })
 
   groups = arrows.strongly_connected_components()
-  hub = groups.labels.find_max_by(group => groups.members(group).size) else return []
-  has_way_in = arrows.reached([hub])
-  has_way_back = arrows.reversed().reached([hub])
+  groups.labels.find_max_by(group => groups.members(group).size) else panic("there's a control")
+}
 
-  var found = List<Stranded>()
+// The list has just the controls that lack a trip from `hub` or back to it, and says which they
+// lack.
+pub spec fn are_cut_off_from(links: Links, hub: Size, list: [Stranded]) -> Bool {
+  (every found in list { is_true_of(links, hub, found) }) and every control in 0..links.count() {
+    (reaches(links, hub, control) and reaches(links, control, hub))
+      or any found in list { found.control == control }
+  }
+}
+
+spec fn is_true_of(links: Links, hub: Size, found: Stranded) -> Bool {
+  has_way_in = reaches(links, hub, found.control)
+  has_way_back = reaches(links, found.control, hub)
+  found.control < links.count() and match found.trouble {
+    :no_way_in => has_way_back and not has_way_in
+    :no_way_back => has_way_in and not has_way_back
+    :isolated => not has_way_in and not has_way_back
+  }
+}
+
+fn cut_off_from(links: Links, hub: Size) -> List<Stranded> {
+  require hub < links.count()
+  claim are_cut_off_from(links, hub, result)
+
+  has_way_in = reached_from(links, hub)
+  has_way_back = leading_to(links, hub)
+
+  var list = List<Stranded>()
   for control in 0..links.count() {
+    invariant every found in list { is_true_of(links, hub, found) }
+    invariant every earlier in 0..control {
+      (has_way_in[earlier] and has_way_back[earlier])
+        or any found in list { found.control == earlier }
+    }
+
     trouble = trouble_with(has_way_in[control], has_way_back[control]) else continue
-    found.push(Stranded { control, trouble })
+    list.push(Stranded { control, trouble })
   }
 
-  found
+  list
 }
 
 table trouble_with(has_way_in: Bool, has_way_back: Bool) -> Trouble? {

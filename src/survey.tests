@@ -1,7 +1,7 @@
 import ./links { Neighbors }
 import ./model
 import ./old_focus { old_links }
-import ./screens { Tile, rect, rects_of, sign_in }
+import ./screens { Tile, rect, rects_of, scattered_tiles, sign_in, thinned }
 
 // Links among controls that stand in a row.
 fn in_a_row(rows: [Neighbors]) -> Links {
@@ -41,4 +41,11 @@ test "of two equal groups, the earlier is the main one" {
 test "none is stranded exactly when every trip is possible" (tiles: List<Tile>) {
   links = old_links(rects_of(tiles))
   expect stranded(links).is_empty() == model.all_presses(links).all(row => not row.has(none))
+}
+
+test "the stranded controls are the model's, on screens that fall into many groups" {
+  for seed in 0..500 {
+    links = thinned(old_links(rects_of(scattered_tiles(u64(seed), seed % 12))), u64(seed))
+    expect stranded(links) == model.stranded(links)
+  }
 }

@@ -101,6 +101,20 @@ pub proof fn trips_join(links: Links, from: Size, via: Size, to: Size) {
   }
 }
 
+pub proof fn one_hub_connects_all(links: Links, hub: Size) {
+  claim if every at in 0..links.count() { reaches(links, hub, at) and reaches(links, at, hub) } {
+    is_connected(links)
+  }
+
+  prove every from in 0..links.count() {
+    every to in 0..links.count() {
+      if reaches(links, from, hub) and reaches(links, hub, to) { reaches(links, from, to) }
+    }
+  } by {
+    trips_join(links, from, hub, to)
+  }
+}
+
 // The two have the same links, except perhaps for this arrow.
 pub spec fn same_but_for(before: Links, after: Links, control: Size, arrow: Direction) -> Bool {
   after.count() == before.count() and every from in 0..before.count() {
