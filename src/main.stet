@@ -10,6 +10,7 @@ import ./old_focus { BadAnswer, old_links }
 import ./report { Report }
 import ./rewire { rewire }
 import ./survey
+import ./trips { is_connected }
 
 // Rewires a screen's arrow keys so that every control can be reached and left.
 data Options {
@@ -78,8 +79,23 @@ fn run(options: Options) -> Bool {
 }
 
 fn main() -> u8 {
+  // Exit code 0 promises that the printed links connect everything, unless it follows `--help`.
+  claim if result == 0 {
+    cli.read<Options> failed _
+      or any Report.render(report, _) returned text {
+        io.printed() == text.bytes and is_connected(report.after)
+      }
+  }
+
+  // Exit code 1 says that they don't.
+  claim if result == 1 {
+    any Report.render(report, _) returned text {
+      io.printed() == text.bytes and not is_connected(report.after)
+    }
+  }
+
   options = cli.read<Options>("arrows") catch e { return cli.report(e) }
-  is_connected = run(options) catch failure {
+  connects_all = run(options) catch failure {
     return match failure {
       :bad_input(message) => io.report(2, "arrows: {message}")
       :output_lost(message) => io.report(3, "arrows: {message}")
@@ -87,5 +103,5 @@ fn main() -> u8 {
     }
   }
 
-  if is_connected { 0 } else { io.report(1, "arrows: some controls are still stranded") }
+  if connects_all { 0 } else { io.report(1, "arrows: some controls are still stranded") }
 }

@@ -51,6 +51,18 @@ test "a control that can't be linked is named, and the exit code is 1" with scen
   })
 }
 
+test "a control that can be left but not reached also gives exit code 1" with scenarios {
+  input = `{"controls": [{"id": "field", "x": 0, "y": 0, "width": 200, "height": 30},`
+    + `{"id": "clear", "x": 170, "y": 5, "width": 20, "height": 20},`
+    + `{"id": "go", "x": 220, "y": 0, "width": 40, "height": 30}]}`
+
+  with_tool(() => {
+    outcome = run_command("", input: input)
+    expect outcome.exit_code == 1 and outcome.stderr == "arrows: some controls are still stranded\n"
+    expect outcome.stdout.contains("Stranded by the new links\n  clear  no way in\n\n")
+  })
+}
+
 test "a screen with nothing enabled has nothing stranded" with scenarios {
   input = `{"controls": [{"id": "a", "x": 0, "y": 0, "width": 1, "height": 1, "disabled": true}]}`
   with_tool(() => {
