@@ -4,7 +4,7 @@
 import cli
 import io
 import json
-import ./layout { DuplicateId, Layout }
+import ./layout { DuplicateId, Layout, UnclearId }
 import ./links { WrongLink }
 import ./old_focus { BadAnswer, old_links }
 import ./report { Report }
@@ -28,6 +28,7 @@ fn read_layout(file: cli.FileOrDash?) -> Layout {
       io.Error(reason) => "{reason}"
       json.Error(reason) => "{reason}"
       DuplicateId(duplicate) => "two controls have the id {duplicate.id}"
+      UnclearId(unclear) => "the id {unclear.id} would be mistaken for another, or for no link"
     })
   }
 }

@@ -85,6 +85,8 @@ test "bad input is refused with a reason" with scenarios {
     expect run_command("", input: "") == refusal("must be JSON, but is empty")
     expect run_command("", input: sign_in.replace("forgot", "email"))
       == refusal("two controls have the id email")
+    expect run_command("", input: sign_in.replace("forgot", "passkey "))
+      == refusal("the id passkey would be mistaken for another, or for no link")
     expect run_command("", input: sign_in.replace("100", "0"))
       == refusal(`"controls[2].width": must be at least 1`)
   })

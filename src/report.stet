@@ -1,7 +1,7 @@
 // Writes the report that the command prints.
 import unicode { Align }
 import ./geometry { Direction }
-import ./layout { Layout }
+import ./layout { Layout, no_link }
 import ./links { Links }
 import ./routes { presses_from }
 import ./survey { Tally, Trouble }
@@ -38,7 +38,7 @@ fn section(title: Str, header: [Str], rows: [List<Text>], alignments: [Align] = 
 }
 
 fn Report.name(self, control: Size?) -> Str {
-  if control is some(at) { @layout.enabled[at].id } else { "(none)" }
+  if control is some(at) { @layout.enabled[at].id } else { no_link }
 }
 
 fn Report.links_section(self) -> Text {
