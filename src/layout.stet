@@ -1,7 +1,7 @@
 // Reads a screen's controls from JSON.
 import json { Json }
 import unicode
-import ./geometry { Length, Rect }
+import ./geometry { Direction, Length, Rect, are_apart, lies_toward }
 
 pub type Id = Text where not it.is_blank(), "can't be blank"
 
@@ -15,6 +15,31 @@ pub data Control is Json {
 }
 
 pub fn Control.rect(self) -> Rect { Rect { x: @x, y: @y, width: @width, height: @height } }
+
+// "Lies in that direction", as NOTES.md words it. Everything is doubled, so that a center is a
+// whole number. This is kept apart from geometry.stet, which it checks.
+pub spec fn Control.lies_from(self, direction: Direction, origin: Control) -> Bool {
+  (x, y) = (2 * @x + @width, 2 * @y + @height)
+  (origin_x, origin_y) = (2 * origin.x + origin.width, 2 * origin.y + origin.height)
+  match direction {
+    :up => y < 2 * origin.y and origin_y > 2 * (@y + @height)
+    :down => y > 2 * (origin.y + origin.height) and origin_y < 2 * @y
+    :left => x < 2 * origin.x and origin_x > 2 * (@x + @width)
+    :right => x > 2 * (origin.x + origin.width) and origin_x < 2 * @x
+  }
+}
+
+// The two share a pixel.
+spec fn Control.overlaps(self, other: Control) -> Bool {
+  max(@x, other.x) < min(@x + @width, other.x + other.width)
+    and max(@y, other.y) < min(@y + @height, other.y + other.height)
+}
+
+pub spec fn none_overlap(controls: [Control]) -> Bool {
+  every first, control in controls {
+    every second, other in controls { first == second or not control.overlaps(other) }
+  }
+}
 
 // What the report has in place of an id where an arrow leads nowhere.
 pub const no_link = "(none)"
@@ -92,4 +117,17 @@ pub fn Layout.parse(source: [u8]) -> Layout {
   Layout.of(json.decode_strict<LayoutFile>(source).controls)
 }
 
-pub fn Layout.rects(self) -> List<Rect> { @enabled.map(control => control.rect()) }
+pub fn Layout.rects(self) -> List<Rect> {
+  claim result.size == @enabled.size
+  claim every from, origin in @enabled {
+    every direction: Direction {
+      every to, control in @enabled {
+        lies_toward(result[from], direction, result[to]) == control.lies_from(direction, origin)
+      }
+    }
+  }
+
+  claim if none_overlap(@enabled) { are_apart(result) }
+
+  @enabled.map(control => control.rect())
+}

@@ -6,9 +6,8 @@ import io
 import json
 import ./layout { DuplicateId, Layout, UnclearId }
 import ./links { WrongLink }
-import ./old_focus { BadAnswer, old_links }
+import ./old_focus { BadAnswer }
 import ./report { Report }
-import ./rewire { rewire }
 import ./survey
 import ./trips { is_connected }
 
@@ -52,11 +51,7 @@ fn bad_answer_text(answer: BadAnswer) -> LogLine {
 }
 
 fn make_report(layout: Layout) -> Report {
-  rects = layout.rects()
-  {
-    before = old_links(rects)
-    Report { layout, before, after: rewire(rects, before) }
-  } catch e {
+  Report.of(layout) catch e {
     fail Failure.bad_old_module(match e {
       BadAnswer(answer) => bad_answer_text(answer)
       WrongLink(wrong) => {
@@ -93,6 +88,11 @@ fn main() -> u8 {
     any Report.render(report, _) returned text {
       io.printed() == text.bytes and not is_connected(report.after)
     }
+  }
+
+  // What's printed is the report on the layout that was read.
+  claim before Report.render(report, _) {
+    last Layout.parse returned layout and report.layout == layout
   }
 
   options = cli.read<Options>("arrows") catch e { return cli.report(e) }

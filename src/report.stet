@@ -1,12 +1,43 @@
-// Writes the report that the command prints.
+// Rewires a layout, and writes the report that the command prints.
 import unicode { Align }
 import ./geometry { Direction }
-import ./layout { Layout, no_link }
+import ./layout { Layout, no_link, none_overlap }
 import ./links { Links }
+import ./old_focus { OldFocus, old_links }
+import ./rewire { rewire }
 import ./routes { presses_from }
 import ./survey { Tally, Trouble }
+import ./trips { is_connected, keeps_trips }
 
-pub data Report { layout: Layout, before: Links, after: Links }
+// A screen's old and new links. Its claims are the rules in NOTES.md, so no report can break them.
+pub type Report {
+  pub readonly layout: Layout,
+  pub readonly before: Links,
+  pub readonly after: Links,
+}
+  // An arrow leads to an enabled control that lies in that direction.
+  claim @after.count() == @layout.enabled.size and every from, origin in @layout.enabled {
+    every direction: Direction {
+      if @after.target(from, direction) is some(to) {
+        @layout.enabled[to].lies_from(direction, origin)
+      }
+    }
+  }
+
+  claim keeps_trips(@before, @after)
+  claim if is_connected(@before) { @after == @before }
+  claim if none_overlap(@layout.enabled) { is_connected(@after) }
+
+pub fn Report.of(layout: Layout) -> Report {
+  claim if succeeds { result.layout == layout }
+  claim if succeeds {
+    last OldFocus.nearest returned rows and result.before.rows == rows
+  }
+
+  rects = layout.rects()
+  before = old_links(rects)
+  Report { layout, before, after: rewire(rects, before) }
+}
 
 // `start` is the control that the table of keypresses counts from. With none, that table is left
 // out.
