@@ -42,46 +42,75 @@ pub fn Report.of(layout: Layout) -> Report {
 // `start` is the control that the table of keypresses counts from. With none, that table is left
 // out.
 pub fn Report.render(self, start: Size?) -> Text {
-  var sections: List<Text> = [@links_section(), @changes_section()]
+  var sections: List<Section> = [@links_section(), @changes_section()]
   if start is some(control) { sections.push(@presses_section(control)) }
   sections.push(@trips_section())
   sections.push(@stranded_section("Stranded by the old links", @before))
   sections.push(@stranded_section("Stranded by the new links", @after))
-  sections.push(section("Disabled", [], @layout.disabled.map(control => row_of([control.id]))))
-  sections.join("\n")
+  sections.push(Section { title: "Disabled", rows: @layout.disabled.map(control => [control.id]) })
+  sections.map(section => section.text()).join("\n")
 }
 
-fn row_of(cells: [Str]) -> List<Text> { cells.map(cell => "{cell}") }
+// A title above an indented table, whose header may be empty.
+data Section {
+  title: Text,
+  header: List<Text> = [],
+  rows: List<List<Text>> = [],
+  alignments: List<Align> = [],
+}
 
 const counts_right: List<Align> = [:left, :right, :right]
 
-// A title above an indented table, whose header may be empty.
-fn section(title: Str, header: [Str], rows: [List<Text>], alignments: [Align] = []) -> Text {
-  if rows.is_empty() { return "{title}: none\n" }
+fn Section.text(self) -> Text {
+  if @rows.is_empty() { return "{@title}: none\n" }
 
   var all_rows = List<List<Text>>()
-  if not header.is_empty() { all_rows.push(row_of(header)) }
-  all_rows.extend(rows)
+  if not @header.is_empty() { all_rows.push(@header) }
+  all_rows.extend(@rows)
 
-  var text = "{title}\n"
-  for line in unicode.format_table(all_rows, alignments).lines() { text.add("  {line}\n") }
+  var text = "{@title}\n"
+  for line in unicode.format_table(all_rows, @alignments).lines() { text.add("  {line}\n") }
   text
 }
 
-fn Report.name(self, control: Size?) -> Str {
+fn Report.name(self, control: Size?) -> Text {
   if control is some(at) { @layout.enabled[at].id } else { no_link }
 }
 
-fn Report.links_section(self) -> Text {
-  rows = List.filled_by(@after.count(), from => {
-    row = @after.rows[from]
-    row_of([@name(from), @name(row.up), @name(row.down), @name(row.left), @name(row.right)])
-  })
-
-  section("Links", ["control", "up", "down", "left", "right"], rows)
+// What a reader makes of a cell in the table of links, by looking its id up in the layout.
+spec fn Report.reads_true(self, from: Size, direction: Direction, cell: Text) -> Bool {
+  target = @after.target(from, direction)
+  (cell == no_link) == (target is none)
+    and (every control in @layout.disabled { control.id != cell })
+    and (if target is some(to) { cell == @layout.enabled[to].id })
+    and every control in @layout.enabled {
+      if control.id == cell { control.lies_from(direction, @layout.enabled[from]) }
+    }
 }
 
-fn Report.changes_section(self) -> Text {
+fn Report.links_section(self) -> Section {
+  claim result.header == ["control", "up", "down", "left", "right"]
+  claim result.rows.size == @layout.enabled.size
+  claim every from, row in result.rows {
+    row is [id, up, down, left, right]
+      and id == @layout.enabled[from].id
+      and @reads_true(from, :up, up)
+      and @reads_true(from, :down, down)
+      and @reads_true(from, :left, left)
+      and @reads_true(from, :right, right)
+  }
+
+  rows: List<List<Text>> = List.filled_by(@after.count(), from => {
+    row = @after.rows[from]
+    [@name(from), @name(row.up), @name(row.down), @name(row.left), @name(row.right)]
+  })
+
+  Section { title: "Links", header: ["control", "up", "down", "left", "right"], rows }
+}
+
+fn Report.changes_section(self) -> Section {
+  claim if is_connected(@before) { result.rows.is_empty() }
+
   var rows = List<List<Text>>()
   for from in 0..@after.count() {
     for direction in Direction.all {
@@ -93,26 +122,30 @@ fn Report.changes_section(self) -> Text {
     }
   }
 
-  section("Changed links", ["control", "arrow", "old", "new"], rows)
+  Section { title: "Changed links", header: ["control", "arrow", "old", "new"], rows }
 }
 
-fn Report.presses_section(self, start: Size) -> Text {
+fn Report.presses_section(self, start: Size) -> Section {
   before = presses_from(@before, start)
   after = presses_from(@after, start)
-  rows = List.filled_by(after.size, to => row_of([
-    @name(to),
-    presses_text(before[to]),
-    presses_text(after[to]),
-  ]))
-  section("Keypresses", ["from {@name(start)} to", "old", "new"], rows, counts_right)
+  Section {
+    title: "Keypresses",
+    header: ["from {@name(start)} to", "old", "new"],
+    rows: List.filled_by(after.size, to => [
+      @name(to),
+      presses_text(before[to]),
+      presses_text(after[to]),
+    ]),
+    alignments: counts_right,
+  }
 }
 
 fn presses_text(presses: Int?) -> Text { presses?.with_commas() else "never" }
 
-fn Report.trips_section(self) -> Text {
+fn Report.trips_section(self) -> Section {
   title = "Trips between any two controls"
   pairs = @after.count() * (@after.count() - 1)
-  if pairs == 0 { return section(title, [], []) }
+  if pairs == 0 { return Section { title } }
 
   survey.Comparison { before, after, shorter, longer } = survey.compare(@before, @after)
   rows: List<List<Text>> = [
@@ -123,17 +156,20 @@ fn Report.trips_section(self) -> Text {
     ["made longer", "", longer.with_commas()],
   ]
 
-  section(title, ["", "old", "new"], rows, counts_right)
+  Section { title, header: ["", "old", "new"], rows, alignments: counts_right }
 }
 
 fn mean_text(tally: Tally) -> Text {
   if tally.trips == 0 { "n/a" } else { (F64(tally.presses) / F64(tally.trips)).to_fixed(2) }
 }
 
-fn Report.stranded_section(self, title: Str, links: Links) -> Text {
-  rows =
-    survey.stranded(links).map(found => row_of([@name(found.control), trouble_text(found.trouble)]))
-  section(title, [], rows)
+fn Report.stranded_section(self, title: Str, links: Links) -> Section {
+  claim result.rows.is_empty() == is_connected(links)
+
+  Section {
+    title,
+    rows: survey.stranded(links).map(found => [@name(found.control), trouble_text(found.trouble)]),
+  }
 }
 
 table trouble_text(trouble: Trouble) -> Str {
