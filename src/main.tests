@@ -1,7 +1,12 @@
 // These tests run the real main, with the real Rust module, on a simulated machine.
 import server/scenarios { CommandResult, run_command, start_command }
-import ./links { Neighbors }
+import ./geometry { Rect }
+import ./layout { Control }
+import ./links { Links, Neighbors }
+import ./model
 import ./old_focus { OldFocus }
+import ./reader
+import ./screens { Tile, rects_of, scattered_tiles, separate_rects_of }
 
 const sign_in: Str = embed "../examples/sign-in.json"
 const sign_in_report: Str = embed "../examples/sign-in.txt"
@@ -143,5 +148,54 @@ test "the lowest and the highest score are both accepted" with scenarios {
   with_tool(() => {
     outcome = run_command("sign-in.json")
     expect outcome.exit_code == 0 and outcome.stdout.contains("Stranded by the new links: none\n")
+  })
+}
+
+// Runs the command on these rectangles, of which every `nth` is disabled, and tests all that it
+// prints and its exit code. Returns the old links and the printed ones.
+fn checked_run(rects: [Rect], nth: Int) -> (Links, Links) {
+  controls = List.filled_by(rects.size, at => {
+    Rect { x, y, width, height } = rects[at]
+    Control { id: "c{rects.size - at}", x, y, width, height, disabled: (at + 1) % nth == 0 }
+  })
+
+  enabled = controls.filter(control => not control.disabled)
+  start = enabled.size / 3
+  arguments = if start == 0 { "" } else { "--from {enabled[start].id}" }
+  outcome = run_command(arguments, input: "\{\"controls\": {json.encode(controls)}}")
+  (before, after) = reader.checked_report(outcome.stdout, controls, start)
+  expect outcome.exit_code == if model.connects_all(after) { 0 } else { 1 }
+  expect outcome.stderr.is_empty() == (outcome.exit_code == 0)
+  (before, after)
+}
+
+type Nth = Int where 1 <= it <= 5
+
+test "the report is true of any layout" (tiles: List<Tile>, nth: Nth) with scenarios {
+  with_tool(() => {
+    _ = checked_run(rects_of(tiles), nth)
+    expect model.connects_all(checked_run(separate_rects_of(tiles), nth).1)
+  })
+}
+
+test "the report is true at any coordinates" (rects: [Rect; 5]) with scenarios {
+  with_tool(() => { _ = checked_run(rects, 4) })
+}
+
+test "the report is true of scattered and piled controls, mended or not" with scenarios {
+  with_tool(() => {
+    var mended = 0, stranded = 0
+    for seed in 0..300 {
+      var tiles = scattered_tiles(u64(seed), 3 + seed % 11)
+      if seed % 3 == 0 {
+        tiles = tiles.map(tile => Tile { ..tile, x: tile.x / 4, y: tile.y / 8 })
+      }
+
+      (before, after) = checked_run(rects_of(tiles), 2 + seed % 4)
+      if after.rows != before.rows { mended += 1 }
+      if not model.connects_all(after) { stranded += 1 }
+    }
+
+    expect mended >= 20 and stranded >= 20  // Otherwise these screens would test very little.
   })
 }

@@ -1,6 +1,40 @@
-// A slow, plain account of trips, which shares no search with the program.
-import ./links { Links }
+// A slow, plain account of NOTES.md, which shares no search with the program.
+import ./geometry { Direction, Rect }
+import ./links { Links, Neighbors }
 import ./survey { Stranded, Trouble }
+
+fn center(rect: Rect) -> (F64, F64) {
+  (F64(rect.x) + F64(rect.width) / 2.0, F64(rect.y) + F64(rect.height) / 2.0)
+}
+
+// The old module's score for `to`, or none if it doesn't lie in that direction.
+pub fn score(from: Rect, direction: Direction, to: Rect) -> Int? {
+  (a, b) = if direction is :down | :right { (from, to) } else { (to, from) }
+  ((a_x, a_y), (b_x, b_y)) = (center(a), center(b))
+  (a_center, a_end, b_start, b_center, sideways) = match direction {
+    :up | :down => (a_y, Int(a.y) + a.height, Int(b.y), b_y, b_x - a_x)
+    :left | :right => (a_x, Int(a.x) + a.width, Int(b.x), b_x, b_y - a_y)
+  }
+
+  if b_center <= F64(a_end) or a_center >= F64(b_start) { return none }
+  max(b_start - a_end, 0) + try (2.0 * sideways.abs()).to_int()
+}
+
+fn closest(from: Rect, direction: Direction, rects: [Rect]) -> Size? {
+  scores = rects.map(to => score(from, direction, to))
+  scores.find(try scores.filter_map(known => known).min())
+}
+
+pub fn old_links(rects: [Rect]) -> Links {
+  rows = rects.map(from => Neighbors {
+    up: closest(from, :up, rects),
+    down: closest(from, :down, rects),
+    left: closest(from, :left, rects),
+    right: closest(from, :right, rects),
+  })
+
+  Links.checked(rows, rects)
+}
 
 // The fewest presses from each control to each other, by the Floyd-Warshall algorithm.
 pub fn all_presses(links: Links) -> List<List<Int?>> {
@@ -26,6 +60,19 @@ pub fn all_presses(links: Links) -> List<List<Int?>> {
   }
 
   presses
+}
+
+pub fn connects_all(links: Links) -> Bool { all_presses(links).all(row => not row.has(none)) }
+
+pub fn loses_a_trip(before: Links, after: Links) -> Bool {
+  presses_after = all_presses(after)
+  for from, row in all_presses(before) {
+    for to, presses in row {
+      if presses is not none and presses_after[from][to] is none { return true }
+    }
+  }
+
+  false
 }
 
 // The controls outside the largest group. Of equal groups, the one with the earliest control wins.

@@ -1,21 +1,8 @@
 import ./geometry { Direction, lies_toward }
 import ./links { Neighbors }
-import ./model
+import ./model { connects_all, loses_a_trip }
 import ./old_focus { OldFocus, Score, old_links }
 import ./screens { Tile, rect, rects_of, scattered_tiles, separate_rects_of, sign_in, thinned }
-
-fn connects_all(links: Links) -> Bool { model.all_presses(links).all(row => not row.has(none)) }
-
-fn loses_a_trip(before: Links, after: Links) -> Bool {
-  presses_after = model.all_presses(after)
-  for from, row in model.all_presses(before) {
-    for to, presses in row {
-      if presses is not none and presses_after[from][to] is none { return true }
-    }
-  }
-
-  false
-}
 
 // Rewires a screen, and tests the rules that hold for all screens.
 fn checked_rewire(rects: [Rect]) -> Links {
