@@ -31,7 +31,8 @@
 - The old module may leave an arrow unlinked though something lies that way. It's only given a link
   if that makes a new trip possible, and that change costs the whole score.
 - The old module gives a tie to the earlier control in the file. Of two changes that cost the same,
-  the one with the lower score comes first, and then the earlier control's.
+  the one with the lower score comes first, and then the earlier control's. One control's go in the
+  order up, down, left, right, and then by their targets' order in the file.
 - A control is stranded if it's outside the largest group whose members all reach each other. Of
   two such groups, the one with the earliest control counts as the largest.
 - Each version's mean and most keypresses cover the trips that are possible under that version.

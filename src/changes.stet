@@ -54,9 +54,28 @@ pub proof fn safe_change_keeps_trips(links: Links, from: Size, direction: Direct
   trips.detour_keeps_trips(links, after, from, direction)
 }
 
-// Of two changes that cost the same, the shorter jump is better.
+// Of two changes that cost the same, the shorter jump is better, and then the earlier control's.
 pub fn is_cheaper(a: Change, b: Change) -> Bool {
+  claim if a.cost != b.cost { result == (a.cost < b.cost) }
+  claim if a.cost == b.cost and a.score != b.score { result == (a.score < b.score) }
+  claim if a.cost == b.cost and a.score == b.score { result == (a.from < b.from) }
+
   (a.cost, a.score, a.from) < (b.cost, b.score, b.from)
+}
+
+spec fn is_cheapest_first(changes: [Change]) -> Bool {
+  every later in 0..changes.size {
+    every earlier in 0..later { not is_cheaper(changes[later], changes[earlier]) }
+  }
+}
+
+// No safe one of these changes is cheaper than `best`.
+spec fn is_unbeaten(best: Change?, links: Links, changes: [Change]) -> Bool {
+  every other in changes {
+    if is_safe(links, other.from, other.direction, other.to) {
+      best is some(change) and not is_cheaper(other, change)
+    }
+  }
 }
 
 // The useful changes to one arrow, cheapest first. `is_reached` is what `from` reaches already.
@@ -84,6 +103,8 @@ pub fn useful_changes(
       }
     }
   }
+
+  claim if succeeds { is_cheapest_first(result) }
 
   var targets = List<Size>()
   for to, rect in rects {
@@ -118,6 +139,8 @@ fn priced(
     }
   }
 
+  claim if succeeds { is_cheapest_first(result) }
+
   if targets.is_empty() { return [] }
 
   present = present_score(rects, links, from, direction)
@@ -148,6 +171,12 @@ fn first_safe(links: Links, from: Size, direction: Direction, changes: [Change])
     every change in changes { not is_safe(links, from, direction, change.to) }
   }
 
+  claim if result is some(change) and is_cheapest_first(changes) {
+    every other in changes {
+      if is_safe(links, from, direction, other.to) { not is_cheaper(other, change) }
+    }
+  }
+
   if changes.is_empty() { return none }
   former = links.target(from, direction) else from  // An arrow with no link stays put.
   without_arrow = links.changed(from, direction, none)
@@ -174,6 +203,9 @@ pub fn best_change(rects: [Rect], links: Links, from: Size) -> Change? {
   }
 
   claim if succeeds and result is none { is_settled(rects, links, from) }
+  claim if succeeds {
+    every useful_changes returned useful { is_unbeaten(result, links, useful) }
+  }
 
   is_reached = reached_from(links, from)
   var best: Change? = none

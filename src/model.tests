@@ -1,4 +1,5 @@
 // A slow, plain account of NOTES.md, which shares no search with the program.
+import ./changes { Change }
 import ./geometry { Direction, Rect }
 import ./links { Links, Neighbors }
 import ./survey { Stranded, Trouble }
@@ -104,4 +105,27 @@ pub fn stranded(links: Links) -> List<Stranded> {
   }
 
   list
+}
+
+// Where a change comes in the order that NOTES.md gives.
+fn rank(change: Change) -> (Int, Int, Int, Int, Int) {
+  (change.cost, change.score, change.from, Int(change.direction), change.to)
+}
+
+// The first of all the changes to this control's arrows that add a trip and lose none.
+pub fn best_change(rects: [Rect], links: Links, from: Size) -> Change? {
+  presses = all_presses(links)[from]
+  var changes = List<Change>()
+  for direction in Direction.all {
+    former = links.target(from, direction)
+    present = if former is some(at) { try score(rects[from], direction, rects[at]) } else { 0 }
+    for to, rect in rects {
+      new = score(rects[from], direction, rect) else continue
+      if presses[to] is none and not loses_a_trip(links, links.changed(from, direction, to)) {
+        changes.push(Change { from, direction, to, score: new, cost: new - present })
+      }
+    }
+  }
+
+  changes.min_by(rank)
 }

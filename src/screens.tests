@@ -49,6 +49,11 @@ pub fn scattered_tiles(seed: u64, count: Size) -> List<Tile> {
   })
 }
 
+// Scattered over a smaller screen, so that most overlap.
+pub fn piled_rects(seed: u64, count: Size) -> List<Rect> {
+  rects_of(scattered_tiles(seed, count).map(tile => Tile { ..tile, x: tile.x / 2, y: tile.y / 4 }))
+}
+
 // The same links, with about half of them taken away.
 pub fn thinned(links: Links, seed: u64) -> Links {
   var rng = random.new(seed), kept = copy links
