@@ -112,20 +112,82 @@ fn rank(change: Change) -> (Int, Int, Int, Int, Int) {
   (change.cost, change.score, change.from, Int(change.direction), change.to)
 }
 
-// The first of all the changes to this control's arrows that add a trip and lose none.
-pub fn best_change(rects: [Rect], links: Links, from: Size) -> Change? {
+// The changes to one arrow that lead to a control that it couldn't reach.
+fn useful_changes(rects: [Rect], links: Links, from: Size, direction: Direction) -> List<Change> {
   presses = all_presses(links)[from]
+  scores = rects.map(to => score(rects[from], direction, to))
+  former = links.target(from, direction)
+  present = if former is some(at) { scores[at] else panic("links point true") } else { 0 }
+
   var changes = List<Change>()
-  for direction in Direction.all {
-    former = links.target(from, direction)
-    present = if former is some(at) { try score(rects[from], direction, rects[at]) } else { 0 }
-    for to, rect in rects {
-      new = score(rects[from], direction, rect) else continue
-      if presses[to] is none and not loses_a_trip(links, links.changed(from, direction, to)) {
-        changes.push(Change { from, direction, to, score: new, cost: new - present })
-      }
+  for to, known in scores {
+    if known is some(new) and presses[to] is none {
+      changes.push(Change { from, direction, to, score: new, cost: new - present })
     }
   }
 
-  changes.min_by(rank)
+  changes
+}
+
+pub fn applied(links: Links, change: Change) -> Links {
+  links.changed(change.from, change.direction, change.to)
+}
+
+// The first of all the changes to this control's arrows that add a trip and lose none.
+pub fn best_change(rects: [Rect], links: Links, from: Size) -> Change? {
+  useful = Direction.all.flat_map(direction => useful_changes(rects, links, from, direction))
+  useful.filter(change => not loses_a_trip(links, applied(links, change))).min_by(rank)
+}
+
+// Each control's best change, in order.
+pub fn offers(rects: [Rect], links: Links) -> List<Change> {
+  changes = List.filled_by(rects.size, from => best_change(rects, links, from))
+  changes.filter_map(change => change).sorted_by(rank)
+}
+
+fn after_safe_changes(rects: [Rect], take start: Links) -> Links {
+  var links = start, waiting = offers(rects, links)
+  while not waiting.is_empty() {
+    offer = waiting.remove(0)
+    if best_change(rects, links, offer.from) is some(change) {
+      if (change.cost, change.score) <= (offer.cost, offer.score) { links = applied(links, change) }
+      waiting.push(change)
+      waiting.sort_by(rank)
+    }
+
+    if waiting.is_empty() { waiting = offers(rects, links) }
+  }
+
+  links
+}
+
+fn after_risky_change(rects: [Rect], links: Links) -> Links? {
+  for from in 0..rects.size {
+    for direction in Direction.all {
+      useful = useful_changes(rects, links, from, direction)
+      change = useful.min_by(rank) else continue
+      trial = after_safe_changes(rects, applied(links, change))
+      if not loses_a_trip(links, trial) { return trial }
+    }
+  }
+
+  none
+}
+
+// The search as README.md describes it.
+pub fn rewired(rects: [Rect], before: Links) -> Links {
+  var links = after_safe_changes(rects, before)
+  while after_risky_change(rects, links) is some(better) { links = better }
+
+  loop {
+    untidy = copy links
+    for from in 0..rects.size {
+      for direction in Direction.all {
+        undone = links.changed(from, direction, before.target(from, direction))
+        if not loses_a_trip(links, undone) { links = undone }
+      }
+    }
+
+    if links.rows == untidy.rows { return links }
+  }
 }

@@ -2,7 +2,9 @@ import ./geometry { Direction, lies_toward }
 import ./links { Neighbors }
 import ./model { connects_all, loses_a_trip }
 import ./old_focus { OldFocus, Score, old_links }
-import ./screens { Tile, rect, rects_of, scattered_tiles, separate_rects_of, sign_in, thinned }
+import ./screens {
+  Tile, piled_rects, rect, rects_of, scattered_tiles, separate_rects_of, sign_in, thinned,
+}
 
 // Rewires a screen, and tests the rules that hold for all screens.
 fn checked_rewire(rects: [Rect]) -> Links {
@@ -30,6 +32,54 @@ test "the cheaper of two ways to a stranded link is chosen" {
   lowered[1].y = 50
   expect checked_rewire(lowered).rows
     == [Neighbors { down: 2 }, Neighbors { up: 0, down: 2 }, Neighbors { up: 1 }]
+}
+
+test "of two changes with the same cost and score, the earlier control's is made" {
+  // The link is now midway, so it scores 215 against 50 from either side.
+  var rects = sign_in()
+  rects[1].y = 45
+  expect checked_rewire(rects).rows
+    == [Neighbors { down: 1 }, Neighbors { up: 0, down: 2 }, Neighbors { up: 0 }]
+  expect checked_rewire(rects.reversed()).rows
+    == [Neighbors { up: 1 }, Neighbors { up: 2, down: 0 }, Neighbors { down: 0 }]
+}
+
+test "if the cheapest safe change connects everything, it's the only one that's made" {
+  var mended = 0
+  for seed in 0..1000 {
+    rects = rects_of(scattered_tiles(u64(seed), 4 + seed % 7))
+    before = old_links(rects)
+    if connects_all(before) { continue }
+
+    offers = model.offers(rects, before)
+    after = model.applied(before, offers.first() else continue)
+    if connects_all(after) {
+      expect rewire(rects, before).rows == after.rows
+      mended += 1
+    }
+  }
+
+  expect mended >= 100  // Otherwise these screens would test very little.
+}
+
+test "the whole search makes the same changes as the model" (tiles: [Tile; 8]) {
+  rects = rects_of(tiles)
+  expect checked_rewire(rects).rows == model.rewired(rects, model.old_links(rects)).rows
+}
+
+test "it does so on piles, which take several changes and some risky ones" {
+  var risky = 0
+  for seed in 0..400 {
+    rects = piled_rects(u64(seed), 4 + seed % 5)
+    before = if seed % 4 == 0 { thinned(old_links(rects), u64(seed)) } else { old_links(rects) }
+    expect rewire(rects, before).rows == model.rewired(rects, before).rows
+
+    var cautious = copy before
+    make_safe_changes(rects, edit cautious)
+    if after_risky_change(rects, cautious) is not none { risky += 1 }
+  }
+
+  expect risky >= 10  // Otherwise these screens would test very little.
 }
 
 test "a screen with no controls, or one, has no links" {
