@@ -4,7 +4,7 @@
 import cli
 import io
 import json
-import ./layout { DuplicateId, Layout, UnclearId }
+import ./layout { DuplicateId, Layout, UnclearId, none_overlap }
 import ./links { WrongLink }
 import ./old_focus { BadAnswer }
 import ./report { Report }
@@ -83,10 +83,12 @@ fn main() -> u8 {
       }
   }
 
-  // Exit code 1 says that they don't.
+  // Exit code 1 says that they don't, and that controls overlap.
   claim if result == 1 {
     any Report.render(report, _) returned text {
-      io.printed() == text.bytes and not is_connected(report.after)
+      io.printed() == text.bytes
+        and not is_connected(report.after)
+        and not none_overlap(report.layout.enabled)
     }
   }
 
