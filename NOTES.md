@@ -15,6 +15,8 @@
 - **Is a best effort enough where controls overlap?** There the search can miss a wiring that
   exists, and then exits with 1. On random piles of 3 to 9 controls that needed mending and could be
   mended, it missed about 1 in 250. An exhaustive search would take exponential time.
+- **Can the real module give a negative score?** We take 0 as the closest, and the command stops
+  with exit code 4 at anything lower. A module that goes lower has to have its scores shifted.
 
 ## Rules that must always hold
 1. An arrow takes me to a control that lies in that direction.
@@ -23,6 +25,7 @@
 4. If my old links already connected everything, none of them changes.
 5. If my controls don't overlap, I can get from every one to every other.
 6. A keypress count is the fewest presses that make the trip.
+7. If a run on my layout exits with 0, I can get from every enabled control to every other.
 
 ## Other rules
 - Disabled controls are left out before the old module is asked, so they have no links of their
