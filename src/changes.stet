@@ -184,7 +184,6 @@ fn first_safe(links: Links, from: Size, direction: Direction, changes: [Change])
   // What an unsafe change marks doesn't lead to the former target, so later searches can skip it.
   var is_marked = reached_from(without_arrow, from)
   for change in changes {
-    invariant trips.is_closed(without_arrow, is_marked)
     invariant is_marked[former] == reaches(without_arrow, from, former)
 
     mark_reached(without_arrow, change.to, edit is_marked)

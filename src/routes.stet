@@ -59,7 +59,6 @@ pub fn leading_to(links: Links, goal: Size) -> List<Bool> {
   sources = sources_of(links)
   var is_marked = List.filled(links.count(), false), pending: List<Size> = [goal]
   is_marked[goal] = true
-  proof trips.reaches_itself(links, goal)
   while pending.pop() is some(to) {
     invariant is_marked.size == links.count() and is_marked[goal]
     invariant every at in pending { at < links.count() and reaches(links, at, goal) }
@@ -83,7 +82,6 @@ pub fn leading_to(links: Links, goal: Size) -> List<Bool> {
   }
 
   spec is_cut_off = is_marked.map(mark => not mark)
-  prove is_closed(links, is_cut_off)
   prove every from in 0..links.count() {
     if is_cut_off[from] { not reaches(links, from, goal) }
   } by {

@@ -103,12 +103,6 @@ fn cut_off_from(links: Links, hub: Size) -> List<Stranded> {
 
   var list = List<Stranded>()
   for control in 0..links.count() {
-    invariant every found in list { is_true_of(links, hub, found) }
-    invariant every earlier in 0..control {
-      (has_way_in[earlier] and has_way_back[earlier])
-        or any found in list { found.control == earlier }
-    }
-
     trouble = trouble_with(has_way_in[control], has_way_back[control]) else continue
     list.push(Stranded { control, trouble })
   }

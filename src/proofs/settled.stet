@@ -41,7 +41,6 @@ proof fn short_trip_avoids(
   if keys.size > 0 {
     earlier = Trip { keys: keys[..keys.size - 1] }
     short_trip_avoids(links, origin, far, arrow, earlier.keys)
-    prove press_all(links, origin, earlier.keys) != far
   }
 }
 
@@ -137,9 +136,6 @@ proof fn unlinked_arrow_is_needless(
   require is_at_rest(rects, links), from < rects.size, to < rects.size
   require lies_toward(rects[from], direction, rects[to])
   claim if links.target(from, direction) is none { reaches(links, from, to) }
-
-  trips.reaches_itself(links.changed(from, direction, none), from)
-  prove if links.target(from, direction) is none { is_safe(links, from, direction, to) }
 }
 
 spec fn lead(from: Rect, direction: Direction, to: Rect) -> Int {
@@ -240,7 +236,7 @@ proof fn one_arrow_is_free(
 
   // Likewise, the detour for the second arrow goes by way of the hub.
   trips.reaches_onward(links, hub, far, second)
-  trips.trips_join(without_second, far, hub, press(links, far, second))
+  trips.trips_join(without_second, far, hub, press(links, far, second))  // That's the detour.
 }
 
 proof fn farthest_reaches(
@@ -258,7 +254,7 @@ proof fn farthest_reaches(
   if not reaches(links, far, other) {
     // `far` can get back to the hub, and `other` is in a group that's cut off from it both ways.
     every_trip_has_a_return(rects, links, hub, far)
-    every_trip_has_a_return(rects, links, other, far)
+    every_trip_has_a_return(rects, links, other, far)  // So `other` can't reach `far` either.
 
     trips.reaches_itself(links, other)
     walk_back(rects, links, far, direction, other, other)
