@@ -197,11 +197,18 @@ fn first_safe(links: Links, from: Size, direction: Direction, changes: [Change])
 pub fn best_change(rects: [Rect], links: Links, from: Size) -> Change? {
   require links.count() == rects.size
   claim if succeeds and result is some(change) {
-    is_useful(rects, links, change.from, change.direction, change.to)
+    change.from == from
+      and is_useful(rects, links, change.from, change.direction, change.to)
       and is_safe(links, change.from, change.direction, change.to)
   }
 
   claim if succeeds and result is none { is_settled(rects, links, from) }
+
+  // It looks at all four arrows, and passes over no cheaper change that's safe.
+  claim if succeeds {
+    every key: Direction { useful_changes(from: from, direction: key) called }
+  }
+
   claim if succeeds {
     every useful_changes returned useful { is_unbeaten(result, links, useful) }
   }
