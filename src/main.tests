@@ -97,6 +97,13 @@ test "bad input is refused with a reason" with scenarios {
   })
 }
 
+test "an id that hides a zero-width space can't pass for a disabled control's" with scenarios {
+  with_tool(() => {
+    expect run_command("", input: sign_in.replace("forgot", "passkey\u{200b}"))
+      == refusal("the id passkey would be mistaken for another, or for no link")
+  })
+}
+
 test "lost output gives exit code 3" with scenarios {
   with_tool(() => {
     process = start_command("sign-in.json")
