@@ -26,6 +26,55 @@ test "an id that would print like no link, or like nothing, is refused" {
   expect parse_controls(undo.replace("undo", id)) fails UnclearId { .. }
 }
 
+// A layout with an enabled control and a disabled one.
+fn with_ids(enabled: Id, disabled: Id) -> Layout {
+  control = Control { id: enabled, x: 0, y: 0, width: 1, height: 1 }
+  Layout.of([control, Control { ..control, id: disabled, disabled: true }])
+}
+
+// All the characters that have this Unicode property.
+fn chars_with(property: Str) -> List<Char> {
+  ranges = unicode.property_ranges(property) else panic("it's a property")
+  var chars = List<Char>()
+  for range in ranges.chunks(2) {
+    for code in range[0]..=range[1] { chars.push(Char.of(u32(code)) else panic("it's a Char")) }
+  }
+
+  chars
+}
+
+// A table shows some characters as U+FFFD, so those can be seen.
+fn is_replaced(char: Char) -> Bool { unicode.format_table([["{char}"]], []).contains("\u{fffd}") }
+
+test "no invisible character tells an id from another, from no link or from nothing" {
+  for char in chars_with("Default_Ignorable_Code_Point").filter(char => not is_replaced(char)) {
+    for id in ["{char}café", "café{char}", "cafe{char}\u{301}", "(no{char}ne)", "\u{ad} {char}"] {
+      expect with_ids(id, "café") fails UnclearId { .. }
+    }
+  }
+}
+
+test "nor does the kind of space" {
+  for char in chars_with("Zs").filter(char => char != ' ') {
+    for id in ["save{char}as", "{char}save as", "save as{char}\u{200b}"] {
+      expect with_ids(id, "save as") fails UnclearId { .. }
+    }
+  }
+}
+
+test "nor does the way that an accented letter is encoded" {
+  for letter in chars_with("Cased_Letter") {
+    in_parts = unicode.nfd("{letter}")
+    if in_parts != "{letter}" { expect with_ids(in_parts, "{letter}") fails UnclearId { .. } }
+  }
+}
+
+test "a visible character always tells two ids apart" {
+  for char in chars_with(each("Latin", "Arabic", "Mn", "P", "Emoji")) {
+    if not unicode.is_default_ignorable(char) { expect with_ids("save{char}", "save") succeeds }
+  }
+}
+
 test "ids may differ only in case or in inner spaces, and are kept as they were written" {
   id = each("Save", "sa ve", "none", "undo ", "保存")
   layout = parse_controls("{save}, {save.replace("save", id)}")
