@@ -42,5 +42,7 @@
 - A layout is refused if it has an unknown field, a blank id, a width or a height below 1, or a
   number that isn't a signed 32-bit integer.
 - It's also refused if an id would print as `(none)`, as nothing, or the same as another, as `save`
-  does with a space after it. The report could then seem to link to a disabled control.
+  does with a space after it. The report could then seem to link to a disabled control. Invisible
+  characters, the kind of space and the way that an accent is encoded don't tell ids apart. Letters
+  of different alphabets do, even where they look alike.
 - A layout with no enabled control, or just one, counts as connected.

@@ -63,8 +63,17 @@ pub data DuplicateId { id: Text }
 // In the report, this id would look like another, like `no_link` or like nothing.
 pub data UnclearId { id: Text }
 
-// A table drops or replaces some characters, and its padding hides spaces at either end.
-fn as_printed(id: Str) -> Text { unicode.trim(unicode.format_table([[id]], [])) }
+// What a reader sees of an id. A table drops or replaces some characters, and its padding hides
+// spaces at either end. A screen hides others, and draws an accent alike however it's encoded.
+fn as_printed(id: Str) -> Text {
+  var visible = ""
+  for char in unicode.format_table([[id]], []).chars {
+    if unicode.is_default_ignorable(char) { continue }
+    visible.push_char(if char.is_space() { ' ' } else { char })
+  }
+
+  unicode.nfc(visible.trim())
+}
 
 fn check_unique(controls: [Control]) {
   claim succeeds == every at, control in controls {
