@@ -11,9 +11,11 @@ to_layout() {
     END { print "]}" }'
 }
 
+# Each of these screens should take a few seconds at most.
 expect_exit() {
   code=0
-  "$PROGRAM" "$2" > out 2> err || code=$?
+  timeout 30 "$PROGRAM" "$2" > out 2> err || code=$?
+  [ "$code" != 124 ] || { echo "$2: still running after 30 s"; exit 1; }
   [ "$code" = "$1" ] || { echo "$2: expected exit code $1, but got $code: $(cat err)"; exit 1; }
 }
 
@@ -45,3 +47,12 @@ awk 'BEGIN { for (i = 0; i < 400; i++) print "field" i, "down", "button" i, "lin
 awk 'BEGIN { for (i = 0; i < 500; i++) print "layer" i, 0, 0, 20, 20 }' | to_layout > stack.json
 expect_exit 1 stack.json
 expect_line ' +layer499 +no way in or back'
+
+# 1,200 hidden controls are parked in a corner. Only the grid's 1,000 up and left arrows face them.
+awk 'BEGIN {
+  for (i = 0; i < 500; i++) print "cell" i, 50 + i % 20 * 50, 50 + int(i / 20) * 30, 45, 25
+  for (i = 0; i < 1200; i++) print "hidden" i, 0, 0, 1, 1
+}' | to_layout > parked.json
+expect_exit 1 parked.json
+sed -n '/^Stranded by the new links/,/^$/p' out | awk 'NR > 1 && NF' > stranded
+awk 'BEGIN { for (i = 1000; i < 1200; i++) print "  hidden" i "  no way in" }' | diff - stranded
