@@ -1,4 +1,5 @@
 // Where each arrow key leads from each control. Controls are numbered from 0.
+import graph { Graph }
 import ./geometry { Direction, Rect, lies_toward }
 
 // The control that each key moves to. With none, the focus stays where it is.
@@ -38,6 +39,15 @@ pub fn Links.target(self, from: Size, direction: Direction) -> Size? {
   claim never panics
 
   @rows[from].toward(direction)
+}
+
+// An edge for each arrow that has a link.
+pub fn Links.graph(self) -> Graph {
+  Graph.of(@rows, (edges, row) => {
+    for direction in Direction.all {
+      if row.toward(direction) is some(to) { edges.add(to) }
+    }
+  })
 }
 
 // The same links, but for one arrow.

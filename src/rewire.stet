@@ -1,9 +1,10 @@
 // Chooses all of a screen's links together, starting from the old ones.
-import ./changes { Change, best_change, is_cheaper, useful_changes }
+import ./changes { Change, best_change, is_cheaper, is_useful, useful_changes }
 import ./geometry { Direction, Rect, are_apart }
 import ./links { Links }
 import ./old_focus { old_scores }
 import ./proofs/settled
+import ./prospects { Prospects }
 import ./routes { reached_from }
 import ./trips { is_connected, keeps_trips }
 
@@ -87,23 +88,56 @@ fn after_risky_change(rects: [Rect], links: Links) -> Links? {
   proved require links.point_true(rects)
   claim if succeeds and result is some(better) { does_no_harm(rects, links, better) }
 
-  for from in 0..links.count() {
-    is_reached = reached_from(links, from)
-    for direction in Direction.all {
-      former = links.target(from, direction) else continue
-      useful = useful_changes(rects, links, from, direction, is_reached)
-      change = useful.first() else continue
-      var trial = links.changed(from, direction, change.to)
-      make_safe_changes(rects, edit trial)
-      if reached_from(trial, from)[former] {
-        proof trips.each_press_is_a_trip(links.changed(from, direction, change.to))
-        proof trips.detours_keep_trips(links, trial)
-        return trial
-      }
+  risks = risky_changes(rects, links)
+  if risks.is_empty() { return none }
+
+  prospects = Prospects.of(rects, links)
+  for change in risks {
+    former = links.target(change.from, change.direction) else panic("a risky arrow has a link")
+    var trial = links.changed(change.from, change.direction, change.to)
+    follow_up(rects, prospects, edit trial)
+    if reached_from(trial, change.from)[former] {
+      proof trips.each_press_is_a_trip(links.changed(change.from, change.direction, change.to))
+      proof trips.detours_keep_trips(links, trial)
+      return trial
     }
   }
 
   none
+}
+
+// Each linked arrow's cheapest useful change, whether or not it's safe.
+fn risky_changes(rects: [Rect], links: Links) -> List<Change> {
+  proved require links.point_true(rects)
+  claim if succeeds {
+    every change in result {
+      is_useful(rects, links, change.from, change.direction, change.to)
+    }
+  }
+
+  var risks = List<Change>()
+  for from in 0..links.count() {
+    is_reached = reached_from(links, from)
+    for direction in Direction.all {
+      if links.target(from, direction) is none { continue }
+      useful = useful_changes(rects, links, from, direction, is_reached)
+      if useful.first() is some(change) { risks.push(change) }
+    }
+  }
+
+  risks
+}
+
+// Does what `make_safe_changes` would, but only asks the controls that might have an offer.
+fn follow_up(rects: [Rect], prospects: Prospects, edit trial: Links) {
+  proved require trial.point_true(rects)
+  claim does_no_harm(rects, old trial, trial)
+
+  loop {
+    offers = prospects.under(trial).filter_map(from => best_change(rects, trial, from))
+    if offers.is_empty() { return }
+    take_offers(rects, edit trial, offers)
+  }
 }
 
 // A later change can make an earlier one needless. This puts back old links for as long as one can

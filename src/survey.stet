@@ -1,6 +1,4 @@
 // Measures how well links serve someone who has only the arrow keys.
-import graph { Graph }
-import ./geometry { Direction }
 import ./links { Links }
 import ./routes { leading_to, presses_from, reached_from }
 import ./trips { is_connected, reaches }
@@ -65,13 +63,7 @@ pub fn stranded(links: Links) -> List<Stranded> {
 fn first_of_main_group(links: Links) -> Size {
   require links.count() > 0
 
-  arrows = Graph.of(links.rows, (edges, row) => {
-    for direction in Direction.all {
-      if row.toward(direction) is some(to) { edges.add(to) }
-    }
-  })
-
-  groups = arrows.strongly_connected_components()
+  groups = links.graph().strongly_connected_components()
   groups.labels.find_max_by(group => groups.members(group).size) else panic("there's a control")
 }
 

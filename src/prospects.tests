@@ -1,0 +1,41 @@
+import random
+import ./changes { best_change }
+import ./model
+import ./screens { piled_rects, thinned }
+
+// Points one arrow at any control that lies its way, or at none.
+fn with_random_change(rects: [Rect], links: Links, edit rng: random.Rng) -> Links {
+  from = rng.below(rects.size)
+  direction = Direction.all[rng.below(4)]
+  ahead = set_where(rects.size, to => lies_toward(rects[from], direction, rects[to])).list()
+  links.changed(from, direction, ahead.get(rng.below(ahead.size + 1)))
+}
+
+fn with_offers(rects: [Rect], links: Links) -> List<Size> {
+  List.filled_by(rects.size, from => best_change(rects, links, from)?.from).filter_map(from => from)
+}
+
+test "the links that were searched give just the controls that have an offer" {
+  for seed in 0..300 {
+    rects = piled_rects(u64(seed), 3 + seed % 10)
+    for links in [model.old_links(rects), thinned(model.old_links(rects), u64(seed))] {
+      expect Prospects.of(rects, links).under(links) == with_offers(rects, links)
+    }
+  }
+}
+
+test "no offer is missed, whatever has changed since" (seed: u64) {
+  var rng = random.new(seed)
+  for size in 3..16 {
+    rects = piled_rects(seed, size)
+    var links = model.old_links(rects)
+    if size % 3 == 0 { links = thinned(links, seed) }
+
+    prospects = Prospects.of(rects, links)
+    for _ in 0..8 {
+      links = with_random_change(rects, links, edit rng)
+      named = prospects.under(links)
+      expect named.is_sorted() and with_offers(rects, links).all(from => named.has(from))
+    }
+  }
+}
