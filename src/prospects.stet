@@ -46,6 +46,8 @@ fn detours_around(links: Links, backward: Graph, from: Size, direction: Directio
 
   // The graph can't tell apart two arrows with the same ends, but each is a detour for the other.
   has_twin = Direction.all.count(key => links.target(from, key) == target) > 1
+
+  // allow(slow-guard): the list of starts has one item.
   is_detour =
     backward.reached_along([target], (to, source) => has_twin or to != target or source != from)
 

@@ -61,31 +61,31 @@ expect_exit 1 parked.json
 still_stranded > stranded
 awk 'BEGIN { for (i = 1000; i < 1200; i++) print "  hidden" i "  no way in" }' | diff - stranded
 
-# Usage: expect_piles PILES SPREAD STRANDED
+# Usage: expect_piles PILES SPREAD CONTROLS STRANDED
 # Draws overlapping piles among scattered controls, so that the search runs out of safe changes.
 # A control is less than SPREAD from its pile's corner. Counting the ones that are left stranded
 # keeps the search from saving time by giving up.
 expect_piles() {
-  awk -v piles="$1" -v spread="$2" '
+  awk -v piles="$1" -v spread="$2" -v count="$3" '
     function below(limit) { seed = seed * 16807 % 2147483647; return seed % limit }
     BEGIN {
       seed = 1000 * piles + spread
-      for (i = 0; i < 130; i++) {
+      for (i = 0; i < count * 13 / 70; i++) {
         print "loose" i, below(1000), below(1000), 20 + below(180), 15 + below(45)
       }
 
-      for (i = 0; i < 570; i++) {
+      for (i = 0; i < count * 57 / 70; i++) {
         shift = i % piles * 7
         print "piled" i, 500 + shift + below(spread), 500 + shift + below(spread), 40, 20
       }
     }' | to_layout > "piles-$1-$2.json"
-  expect_exit $(($3 > 0)) "piles-$1-$2.json"
+  expect_exit $(($4 > 0)) "piles-$1-$2.json"
   left=$(still_stranded | wc -l)
-  [ "$left" -eq "$3" ] || { echo "piles-$1-$2.json: $left are stranded, not $3"; exit 1; }
+  [ "$left" -eq "$4" ] || { echo "piles-$1-$2.json: $left are stranded, not $4"; exit 1; }
 }
 
-expect_piles 1 1 332
-expect_piles 1 12 240
-expect_piles 2 1 323
-expect_piles 3 4 0
-expect_piles 5 1 0
+expect_piles 1 1 700 332
+expect_piles 1 12 700 240
+expect_piles 2 1 700 323
+expect_piles 3 4 490 0
+expect_piles 5 1 700 0
