@@ -7,14 +7,19 @@
 - **What does "lies in that direction" mean?** We say that B lies to the right of A if B's center is
   past A's right edge and A's center is short of B's left edge, and likewise for the other arrows.
   So buttons that share a border are neighbors, but a button lies in no direction from the card
-  that holds it.
+  that holds it. A field with a clear button inside it and one button beside it then can't be
+  connected at all. A looser meaning, such as comparing centers alone, would allow more links.
 - **What if the rules can't all be kept?** A control that overlaps all the others can't be linked
   at all. Rules 1 and 2 then win: the command links what it can, names what's left and exits with 1.
   And if the old module gives a link that breaks rule 1, then rules 3 and 4 might demand keeping
   it, so the command names that link and stops.
 - **Is a best effort enough where controls overlap?** There the search can miss a wiring that
   exists, and then exits with 1. On random piles of 3 to 9 controls that needed mending and could be
-  mended, it missed about 1 in 250. An exhaustive search would take exponential time.
+  mended, it missed 1 in 150 to 250. An exhaustive search would take exponential time.
+- **Should huge piles be quicker, at the price of stranding more?** 1,000 controls, 840 of them in
+  three overlapping piles, take about 150 s. Carrying on after each risky change, and not starting
+  again from the first arrow, cuts that to 18 s, but strands more on about 1 pile in 900 and fewer
+  on 1 in 2,600. We start again.
 - **Can the real module give a negative score?** We take 0 as the closest, and the command stops
   with exit code 4 at anything lower. A module that goes lower has to have its scores shifted.
 
