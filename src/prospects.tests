@@ -25,6 +25,7 @@ test "the links that were searched give just the controls that have an offer" {
 }
 
 test "no offer is missed, whatever has changed since" (seed: u64) {
+  set_time_limit(120s)
   var rng = random.new(seed)
   for size in 3..16 {
     rects = piled_rects(seed, size)
