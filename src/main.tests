@@ -27,6 +27,28 @@ test "the example is read from a file or from standard input" with scenarios {
   })
 }
 
+const examples = embed "../examples/"
+
+fn example(file: Str) -> Text {
+  for (name, contents) in examples {
+    if name == file { return contents.utf8_lossy() }
+  }
+
+  panic("there's no such example")
+}
+
+// examples/NAME.json gives exit code 0, and the report in examples/NAME.txt.
+fn expect_connected(name: Str) {
+  with_tool(() => {
+    expect run_command("", input: example("{name}.json"))
+      == CommandResult { stdout: example("{name}.txt") }
+  })
+}
+
+test "Right from a search field leads to the clear button inside it" with scenarios {
+  expect_connected("search")
+}
+
 test "keypresses can be counted from any enabled control" with scenarios {
   with_tool(() => {
     expect run_command("--from register sign-in.json").stdout.contains("""
