@@ -49,6 +49,8 @@ test "Right from a search field leads to the clear button inside it" with scenar
   expect_connected("search")
 }
 
+test "five controls in a pile are all connected" with scenarios { expect_connected("pile") }
+
 test "keypresses can be counted from any enabled control" with scenarios {
   with_tool(() => {
     expect run_command("--from register sign-in.json").stdout.contains("""
