@@ -16,11 +16,14 @@ pub data Control is Json {
 
 pub fn Control.rect(self) -> Rect { Rect { x: @x, y: @y, width: @width, height: @height } }
 
-// "Lies in that direction", as NOTES.md words it. Everything is doubled, so that a center is a
-// whole number. This is kept apart from geometry.stet, which it checks.
+// Doubled, so that it's in whole numbers.
+spec fn Control.center(self) -> (Int, Int) { (2 * @x + @width, 2 * @y + @height) }
+
+// "Lies in that direction", as NOTES.md words it. This is kept apart from geometry.stet, which it
+// checks.
 pub spec fn Control.lies_from(self, direction: Direction, origin: Control) -> Bool {
-  (x, y) = (2 * @x + @width, 2 * @y + @height)
-  (origin_x, origin_y) = (2 * origin.x + origin.width, 2 * origin.y + origin.height)
+  (x, y) = @center()
+  (origin_x, origin_y) = origin.center()
   match direction {
     :up => y < 2 * origin.y and origin_y > 2 * (@y + @height)
     :down => y > 2 * (origin.y + origin.height) and origin_y < 2 * @y
@@ -29,15 +32,10 @@ pub spec fn Control.lies_from(self, direction: Direction, origin: Control) -> Bo
   }
 }
 
-// The two share a pixel.
-spec fn Control.overlaps(self, other: Control) -> Bool {
-  max(@x, other.x) < min(@x + @width, other.x + other.width)
-    and max(@y, other.y) < min(@y + @height, other.y + other.height)
-}
-
-pub spec fn none_overlap(controls: [Control]) -> Bool {
+// No two have the same center. That's so of any controls that don't overlap.
+pub spec fn centers_differ(controls: [Control]) -> Bool {
   every first, control in controls {
-    every second, other in controls { first == second or not control.overlaps(other) }
+    every second, other in controls { first == second or control.center() != other.center() }
   }
 }
 
@@ -136,7 +134,7 @@ pub fn Layout.rects(self) -> List<Rect> {
     }
   }
 
-  claim if none_overlap(@enabled) { are_apart(result) }
+  claim if centers_differ(@enabled) { are_apart(result) }
 
   @enabled.map(control => control.rect())
 }

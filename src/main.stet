@@ -4,7 +4,7 @@
 import cli
 import io
 import json
-import ./layout { DuplicateId, Layout, UnclearId, none_overlap }
+import ./layout { DuplicateId, Layout, UnclearId, centers_differ }
 import ./links { WrongLink }
 import ./old_focus { BadAnswer }
 import ./report { Report }
@@ -83,12 +83,12 @@ fn main() -> u8 {
       }
   }
 
-  // Exit code 1 says that they don't, and that controls overlap.
+  // Exit code 1 says that they don't, and that two enabled controls share a center.
   claim if result == 1 {
     any Report.render(report, _) returned text {
       io.printed() == text.bytes
         and not is_connected(report.after)
-        and not none_overlap(report.layout.enabled)
+        and not centers_differ(report.layout.enabled)
     }
   }
 

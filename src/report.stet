@@ -1,7 +1,7 @@
 // Rewires a layout, and writes the report that the command prints.
 import unicode { Align }
 import ./geometry { Direction }
-import ./layout { Layout, no_link, none_overlap }
+import ./layout { Layout, centers_differ, no_link }
 import ./links { Links }
 import ./old_focus { OldFocus, old_links }
 import ./rewire { rewire }
@@ -26,7 +26,7 @@ pub type Report {
 
   claim keeps_trips(@before, @after)
   claim if is_connected(@before) { @after == @before }
-  claim if none_overlap(@layout.enabled) { is_connected(@after) }
+  claim if centers_differ(@layout.enabled) { is_connected(@after) }
 
 pub fn Report.of(layout: Layout) -> Report {
   claim if succeeds { result.layout == layout }

@@ -4,6 +4,7 @@ import ./model { connects_all, loses_a_trip }
 import ./old_focus { OldFocus, Score, old_links }
 import ./screens {
   Tile, piled_rects, rect, rects_of, scattered_tiles, separate_rects_of, sign_in, thinned,
+  with_own_centers,
 }
 
 // Rewires a screen, and tests the rules that hold for all screens.
@@ -106,6 +107,19 @@ test "scattered controls that don't overlap are all connected" {
   }
 
   expect mended >= 20  // Otherwise these screens would test very little.
+}
+
+test "controls with their own centers are all connected, however they overlap" (tiles: List<Tile>) {
+  expect connects_all(checked_rewire(with_own_centers(rects_of(tiles))))
+}
+
+test "so are piles of them, whatever the old module links and however it scores" {
+  for seed in 0..1000 {
+    rects = with_own_centers(piled_rects(u64(seed), 2 + seed % 12))
+    expect connects_all(checked_rewire(rects))
+    expect connects_all(rewire(rects, thinned(old_links(rects), u64(seed))))
+    with OldFocus = OddScores { seed } { expect connects_all(checked_rewire(rects)) }
+  }
 }
 
 test "every change that's left is needed" {

@@ -38,6 +38,18 @@ pub fn separate_rects_of(tiles: [Tile]) -> List<Rect> {
   kept
 }
 
+// Leaves out each rectangle that has the same center as an earlier one.
+pub fn with_own_centers(rects: [Rect]) -> List<Rect> {
+  var centers = Set<(Int, Int)>(), kept = List<Rect>()
+  for a in rects {
+    center = (2 * Int(a.x) + a.width, 2 * Int(a.y) + a.height)
+    if not centers.has(center) { kept.push(a) }
+    centers.add(center)
+  }
+
+  kept
+}
+
 // The same tiles for the same seed. Unlike a test's generated values, they're spread evenly.
 pub fn scattered_tiles(seed: u64, count: Size) -> List<Tile> {
   var rng = random.new(seed)
