@@ -1,38 +1,34 @@
 # Notes
 
 ## Open questions
-- **Where is the old Rust module?** SPEC.md speaks of one, and none was given. src/old_focus.rs
-  stands in for it, with a score of our choosing: the gap in the arrow's direction, plus twice the
-  sideways distance between the centers.
-- **What does "lies in that direction" mean?** We say that B lies to the right of A if B's center is
-  past A's right edge and A's center is short of B's left edge, and likewise for the other arrows.
-  So buttons that share a border are neighbors, but a button lies in no direction from the card
-  that holds it. A field with a clear button inside it and one button beside it then can't be
-  connected at all. A looser meaning, such as comparing centers alone, would allow more links.
-- **What if the rules can't all be kept?** A control that overlaps all the others can't be linked
-  at all. Rules 1 and 2 then win: the command links what it can, names what's left and exits with 1.
-  And if the old module gives a link that breaks rule 1, then rules 3 and 4 might demand keeping
-  it, so the command names that link and stops.
-- **Is a best effort enough where controls overlap?** There the search can miss a wiring that
-  exists, and then exits with 1. On random piles of 3 to 9 controls that needed mending and could be
-  mended, it missed 1 in 150 to 250. An exhaustive search would take exponential time.
-- **Should huge piles be quicker, at the price of stranding more?** 1,000 controls, 840 of them in
-  three overlapping piles, take about 150 s. Carrying on after each risky change, and not starting
-  again from the first arrow, cuts that to 18 s, but strands more on about 1 pile in 900 and fewer
-  on 1 in 2,600. We start again.
-- **Can the real module give a negative score?** We take 0 as the closest, and the command stops
-  with exit code 4 at anything lower. A module that goes lower has to have its scores shifted.
+None.
 
 ## Rules that must always hold
 1. An arrow takes me to a control that lies in that direction.
 2. An arrow never takes me to a disabled control.
 3. If I could get from one control to another before, I still can.
 4. If my old links already connected everything, none of them changes.
-5. If my controls don't overlap, I can get from every one to every other.
+5. If no two of my enabled controls have the same center, I can get from every one to every other,
+   however they overlap.
 6. A keypress count is the fewest presses that make the trip.
 7. If a run on my layout exits with 0, I can get from every enabled control to every other.
 
 ## Other rules
+- B is *clear* to the right of A if B's center is past A's right edge and A's center is short of B's
+  left edge, and likewise for the other arrows. If B is clear of A in any direction, it lies in just
+  the directions in which it's clear.
+- Otherwise B lies in the direction in which its center is furthest from A's, compared exactly. A
+  center that's 82 to the right and 57 above lies to the right, and not up. If the two distances are
+  equal and not 0, B lies in both directions.
+- Two controls with the same center lie in no direction from each other. Connecting them by way of
+  others is a best effort, which can miss a wiring that exists. The command then links what it can,
+  names what's left and exits with 1.
+- On huge piles, stranding fewer matters more than speed, so the search starts again from the first
+  arrow after each risky change.
+- The old module is src/old_focus.rs. Its score is the gap in the arrow's direction, or 0 if there's
+  none, plus twice the sideways distance between the centers. It only links controls that are clear
+  of each other, but it scores any that lies in that direction.
+- 0 is the closest score. A module that goes lower has to have its scores shifted.
 - Disabled controls are left out before the old module is asked, so they have no links of their
   own, and no old trip goes through one.
 - Arrows don't wrap around. One with nothing in its direction leaves the focus where it is.

@@ -6,7 +6,9 @@ import ./links { Links, Neighbors }
 import ./model
 import ./old_focus { OldFocus }
 import ./reader
-import ./screens { Tile, rects_of, scattered_tiles, separate_rects_of }
+import ./screens {
+  Tile, rects_of, scattered_tiles, separate_rects_of, stacked_rects, with_own_centers,
+}
 
 const sign_in: Str = embed "../examples/sign-in.json"
 const sign_in_report: Str = embed "../examples/sign-in.txt"
@@ -51,6 +53,15 @@ test "Right from a search field leads to the clear button inside it" with scenar
 
 test "five controls in a pile are all connected" with scenarios { expect_connected("pile") }
 
+test "a button on a card is linked in the direction in which its center is furthest"
+    with scenarios {
+  expect_connected(each("card-corner", "card-bottom", "tile"))
+}
+
+test "a clear button that's disabled, or connected already, gets no new link" with scenarios {
+  expect_connected(each("search-disabled", "search-connected"))
+}
+
 test "keypresses can be counted from any enabled control" with scenarios {
   with_tool(() => {
     expect run_command("--from register sign-in.json").stdout.contains("""
@@ -68,21 +79,19 @@ test "keypresses can be counted from any enabled control" with scenarios {
   })
 }
 
-test "a control that can't be linked is named, and the exit code is 1" with scenarios {
-  input = `{"controls": [{"id": "card", "x": 0, "y": 0, "width": 90, "height": 90},`
-    + `{"id": "close", "x": 70, "y": 0, "width": 20, "height": 20}]}`
-
+test "a button in the exact middle of a video is named, and the exit code is 1" with scenarios {
   with_tool(() => {
-    outcome = run_command("", input: input)
-    expect outcome.exit_code == 1 and outcome.stderr == "arrows: some controls are still stranded\n"
-    expect outcome.stdout.contains("Stranded by the new links\n  close  no way in or back\n")
-    expect outcome.stdout.contains("mean keypresses  n/a  n/a\n")
+    expect run_command("", input: example("video.json")) == CommandResult {
+      exit_code: 1,
+      stdout: example("video.txt"),
+      stderr: "arrows: some controls are still stranded\n",
+    }
   })
 }
 
 test "a control that can be left but not reached also gives exit code 1" with scenarios {
   input = `{"controls": [{"id": "field", "x": 0, "y": 0, "width": 200, "height": 30},`
-    + `{"id": "clear", "x": 170, "y": 5, "width": 20, "height": 20},`
+    + `{"id": "clear", "x": 90, "y": 5, "width": 20, "height": 20},`
     + `{"id": "go", "x": 220, "y": 0, "width": 40, "height": 30}]}`
 
   with_tool(() => {
@@ -206,6 +215,7 @@ test "the report is true of any layout" (tiles: List<Tile>, nth: Nth) with scena
   with_tool(() => {
     _ = checked_run(rects_of(tiles), nth)
     expect model.connects_all(checked_run(separate_rects_of(tiles), nth).1)
+    expect model.connects_all(checked_run(with_own_centers(rects_of(tiles)), nth).1)
   })
 }
 
@@ -213,7 +223,7 @@ test "the report is true at any coordinates" (rects: [Rect; 5]) with scenarios {
   with_tool(() => { _ = checked_run(rects, 4) })
 }
 
-test "the report is true of scattered and piled controls, mended or not" with scenarios {
+test "the report is true of scattered, piled and stacked controls, mended or not" with scenarios {
   with_tool(() => {
     var mended = 0, stranded = 0
     for seed in 0..300 {
@@ -222,9 +232,11 @@ test "the report is true of scattered and piled controls, mended or not" with sc
         tiles = tiles.map(tile => Tile { ..tile, x: tile.x / 4, y: tile.y / 8 })
       }
 
-      (before, after) = checked_run(rects_of(tiles), 2 + seed % 4)
-      if after.rows != before.rows { mended += 1 }
-      if not model.connects_all(after) { stranded += 1 }
+      for rects in [rects_of(tiles), stacked_rects(u64(seed), tiles.size)] {
+        (before, after) = checked_run(rects, 2 + seed % 4)
+        if after.rows != before.rows { mended += 1 }
+        if not model.connects_all(after) { stranded += 1 }
+      }
     }
 
     expect mended >= 20 and stranded >= 20  // Otherwise these screens would test very little.

@@ -8,21 +8,52 @@ fn center(rect: Rect) -> (F64, F64) {
   (F64(rect.x) + F64(rect.width) / 2.0, F64(rect.y) + F64(rect.height) / 2.0)
 }
 
-// The old module's score for `to`, or none if it doesn't lie in that direction.
-pub fn score(from: Rect, direction: Direction, to: Rect) -> Int? {
+// The two in the order that the direction's axis has them: where the first ends and its center,
+// where the second starts and its center, and the distance between their centers on the other axis.
+data Pair {
+  first_end: Int,
+  first_center: F64,
+  second_start: Int,
+  second_center: F64,
+  sideways: F64,
+}
+
+fn pair(from: Rect, direction: Direction, to: Rect) -> Pair {
   (a, b) = if direction is :down | :right { (from, to) } else { (to, from) }
   ((a_x, a_y), (b_x, b_y)) = (center(a), center(b))
-  (a_center, a_end, b_start, b_center, sideways) = match direction {
+  (first_center, first_end, second_start, second_center, sideways) = match direction {
     :up | :down => (a_y, Int(a.y) + a.height, Int(b.y), b_y, b_x - a_x)
     :left | :right => (a_x, Int(a.x) + a.width, Int(b.x), b_x, b_y - a_y)
   }
 
-  if b_center <= F64(a_end) or a_center >= F64(b_start) { return none }
-  max(b_start - a_end, 0) + try (2.0 * sideways.abs()).to_int()
+  Pair { first_end, first_center, second_start, second_center, sideways: sideways.abs() }
+}
+
+// Whether each one's center is past the other's nearer edge. The old module links only these.
+pub fn is_clear(from: Rect, direction: Direction, to: Rect) -> Bool {
+  both = pair(from, direction, to)
+  both.second_center > F64(both.first_end) and both.first_center < F64(both.second_start)
+}
+
+pub fn lies_toward(from: Rect, direction: Direction, to: Rect) -> Bool {
+  clear = Direction.all.filter(side => is_clear(from, side, to))
+  if not clear.is_empty() { return clear.has(direction) }
+
+  both = pair(from, direction, to)
+  center(from) != center(to) and both.second_center - both.first_center >= both.sideways
+}
+
+// The old module's score for `to`, or none if it doesn't lie in that direction.
+pub fn score(from: Rect, direction: Direction, to: Rect) -> Int? {
+  if not lies_toward(from, direction, to) { return none }
+
+  both = pair(from, direction, to)
+  max(both.second_start - both.first_end, 0) + try (2.0 * both.sideways).to_int()
 }
 
 fn closest(from: Rect, direction: Direction, rects: [Rect]) -> Size? {
-  scores = rects.map(to => score(from, direction, to))
+  scores =
+    rects.map(to => if is_clear(from, direction, to) { score(from, direction, to) } else { none })
   scores.find(try scores.filter_map(known => known).min())
 }
 

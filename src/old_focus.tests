@@ -1,6 +1,6 @@
 // These tests call the real Rust code, unless they set its answer.
-import ./geometry { lies_toward }
 import ./links { WrongLink }
+import ./model
 import ./screens { Tile, rect, rects_of, sign_in }
 
 test "the old links pass over a small link" {
@@ -22,7 +22,7 @@ fn expect_lowest_scores(rects: [Rect]) {
   old_choice = old_links(rects)
   for from, here in rects {
     for direction in Direction.all {
-      candidates = rects.filter(other => lies_toward(here, direction, other))
+      candidates = rects.filter(other => model.is_clear(here, direction, other))
       chosen = old_choice.target(from, direction)
       expect chosen.map(to => OldFocus.scores(here, direction, [rects[to]])[0])
         == OldFocus.scores(here, direction, candidates).min()
@@ -30,12 +30,27 @@ fn expect_lowest_scores(rects: [Rect]) {
   }
 }
 
-test "an arrow gets the lowest score of all that lies its way" (tiles: List<Tile>) {
+test "an arrow gets the lowest score of all that's clear that way" (tiles: List<Tile>) {
   expect_lowest_scores(rects_of(tiles))
 }
 
 test "Rust and Stet agree on directions at any coordinates" (rects: [Rect; 3]) {
   expect_lowest_scores(rects)
+}
+
+test "it doesn't link a control to one inside it, but it scores that one" {
+  rects = [rect(0, 0, 200, 150), rect(170, 6, 24, 24)]
+  expect old_links(rects).rows == [Neighbors {}, Neighbors {}]
+  expect old_scores(rects[0], :right, rects[1..]) == [2 * 57]
+}
+
+test "another module's link to a control inside is refused only if it leads the wrong way" {
+  rects = [rect(0, 0, 200, 150), rect(170, 6, 24, 24)]
+  OldFocus.nearest.answer_next([Neighbors { right: 1 }, Neighbors { left: 0 }])
+  expect old_links(rects).rows == [Neighbors { right: 1 }, Neighbors { left: 0 }]
+
+  OldFocus.nearest.answer_next([Neighbors { up: 1 }, Neighbors {}])
+  expect old_links(rects) fails WrongLink { from: 0, direction: :up }
 }
 
 test "a link that goes the wrong way, to itself or to no control is refused" {

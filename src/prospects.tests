@@ -1,7 +1,7 @@
 import random
 import ./changes { best_change }
 import ./model
-import ./screens { piled_rects, thinned }
+import ./screens { piled_rects, stacked_rects, thinned }
 
 // Points one arrow at any control that lies its way, or at none.
 fn with_random_change(rects: [Rect], links: Links, edit rng: random.Rng) -> Links {
@@ -17,9 +17,10 @@ fn with_offers(rects: [Rect], links: Links) -> List<Size> {
 
 test "the links that were searched give just the controls that have an offer" {
   for seed in 0..300 {
-    rects = piled_rects(u64(seed), 3 + seed % 10)
-    for links in [model.old_links(rects), thinned(model.old_links(rects), u64(seed))] {
-      expect Prospects.of(rects, links).under(links) == with_offers(rects, links)
+    for rects in [piled_rects(u64(seed), 3 + seed % 10), stacked_rects(u64(seed), 3 + seed % 10)] {
+      for links in [model.old_links(rects), thinned(model.old_links(rects), u64(seed))] {
+        expect Prospects.of(rects, links).under(links) == with_offers(rects, links)
+      }
     }
   }
 }

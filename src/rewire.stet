@@ -20,7 +20,7 @@ pub fn rewire(rects: [Rect], before: Links) -> Links {
   // Links that already connect everything come back unchanged.
   claim if succeeds and is_connected(before) { result == before }
 
-  // If the controls don't overlap, none is left stranded, whatever the old links and scores are.
+  // If no two controls share a center, none is stranded, whatever the old links and scores are.
   claim if succeeds and are_apart(rects) { is_connected(result) }
 
   // It only gives up if the old module's scores can't be used.
@@ -81,9 +81,9 @@ fn take_offers(rects: [Rect], edit links: Links, take offers: List<Change>) {
   }
 }
 
-// Where controls overlap, safe changes can run out too soon. So this tries each arrow's cheapest
-// useful change anyway, and returns the first outcome in which safe changes win back what it cut
-// off.
+// Where controls share a center, safe changes can run out too soon. So this tries each arrow's
+// cheapest useful change anyway, and returns the first outcome in which safe changes win back what
+// it cut off.
 fn after_risky_change(rects: [Rect], links: Links) -> Links? {
   proved require links.point_true(rects)
   claim if succeeds and result is some(better) { does_no_harm(rects, links, better) }

@@ -3,8 +3,8 @@ import ./links { Neighbors }
 import ./model { connects_all, loses_a_trip }
 import ./old_focus { OldFocus, Score, old_links }
 import ./screens {
-  Tile, piled_rects, rect, rects_of, scattered_tiles, separate_rects_of, sign_in, thinned,
-  with_own_centers,
+  Tile, piled_rects, rect, rects_of, scattered_tiles, separate_rects_of, sign_in, stacked_rects,
+  thinned, with_own_centers,
 }
 
 // Rewires a screen, and tests the rules that hold for all screens.
@@ -71,13 +71,14 @@ test "the whole search makes the same changes as the model" (tiles: [Tile; 8]) {
 test "it does so on piles, which take several changes and some risky ones" {
   var risky = 0
   for seed in 0..400 {
-    rects = piled_rects(u64(seed), 4 + seed % 5)
-    before = if seed % 4 == 0 { thinned(old_links(rects), u64(seed)) } else { old_links(rects) }
-    expect rewire(rects, before).rows == model.rewired(rects, before).rows
+    for rects in [piled_rects(u64(seed), 4 + seed % 5), stacked_rects(u64(seed), 4 + seed % 5)] {
+      before = if seed % 4 == 0 { thinned(old_links(rects), u64(seed)) } else { old_links(rects) }
+      expect rewire(rects, before).rows == model.rewired(rects, before).rows
 
-    var cautious = copy before
-    make_safe_changes(rects, edit cautious)
-    if after_risky_change(rects, cautious) is not none { risky += 1 }
+      var cautious = copy before
+      make_safe_changes(rects, edit cautious)
+      if after_risky_change(rects, cautious) is not none { risky += 1 }
+    }
   }
 
   expect risky >= 10  // Otherwise these screens would test very little.
@@ -88,9 +89,14 @@ test "a screen with no controls, or one, has no links" {
   expect checked_rewire([rect(0, 0, 5, 5)]).rows == [Neighbors {}]
 }
 
-test "a backdrop that can't be linked doesn't hold up the rest" {
-  after = checked_rewire(sign_in() + [rect(-10, -10, 400, 400)])
-  expect after.rows == checked_rewire(sign_in()).rows + [Neighbors {}]
+test "a backdrop is connected with all that it holds" {
+  expect connects_all(checked_rewire(sign_in() + [rect(-10, -10, 400, 400)]))
+}
+
+test "layers that can't all be linked don't hold up the rest" {
+  // Few arrows face the layers, which are straight below the rest.
+  rects = sign_in() + List.filled(5, rect(0, 200, 300, 30))
+  expect model.stranded(checked_rewire(rects)).all(found => found.control >= 3)
 }
 
 test "any screen keeps the rules" (tiles: List<Tile>) {
@@ -154,9 +160,14 @@ test "a toolbar whose field holds a button is connected" {
   expect connects_all(checked_rewire(rects))
 }
 
-test "a button in a text area's corner is connected, though no single change is safe" {
+test "a button in a text area's corner is connected" {
   // The text area, its button, a scroll bar and a send button.
   rects = [rect(0, 0, 200, 100), rect(5, 75, 20, 20), rect(205, 0, 15, 100), rect(230, 70, 60, 30)]
+  expect connects_all(checked_rewire(rects))
+}
+
+test "two with the same center are connected by way of others, though no single change is safe" {
+  rects = [rect(0, 0, 5, 4), rect(0, 4, 8, 4), rect(-1, -1, 7, 6), rect(0, 1, 7, 3)]
   var cautious = old_links(rects)
   make_safe_changes(rects, edit cautious)
   expect not connects_all(cautious)
@@ -164,8 +175,9 @@ test "a button in a text area's corner is connected, though no single change is 
 }
 
 test "one stranded control isn't traded for another" {
-  // The last control's one left arrow is the only way to either of the others.
-  rects = [rect(0, 0, 200, 30), rect(170, 5, 20, 20), rect(220, 0, 40, 30)]
+  // The last control's one left arrow is the only way to either of the others, which share a
+  // center.
+  rects = [rect(0, 0, 200, 30), rect(90, 5, 20, 20), rect(220, 0, 40, 30)]
   expect checked_rewire(rects).rows == old_links(rects).rows
 }
 

@@ -66,6 +66,21 @@ pub fn piled_rects(seed: u64, count: Size) -> List<Rect> {
   rects_of(scattered_tiles(seed, count).map(tile => Tile { ..tile, x: tile.x / 2, y: tile.y / 4 }))
 }
 
+// Piled, with most of them then centered on one of the first few.
+pub fn stacked_rects(seed: u64, count: Size) -> List<Rect> {
+  var rng = random.new(~seed), rects = piled_rects(seed, count)
+  for at in 1..count {
+    if rng.below(4) == 0 { continue }
+    base = rects[rng.below(min(at, 1 + Int(seed % 3)))]
+    margin = i32(rng.below(3))
+    rects[at] =
+      rect(base.x - margin, base.y - margin, base.width + 2 * margin, base.height + 2 * margin)
+  }
+
+  rng.shuffle(edit rects)
+  rects
+}
+
 // The same links, with about half of them taken away.
 pub fn thinned(links: Links, seed: u64) -> Links {
   var rng = random.new(seed), kept = copy links

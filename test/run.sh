@@ -84,8 +84,8 @@ expect_piles() {
   [ "$left" -eq "$4" ] || { echo "piles-$1-$2.json: $left are stranded, not $4"; exit 1; }
 }
 
-expect_piles 1 1 700 332
-expect_piles 1 12 700 240
-expect_piles 2 1 700 323
+expect_piles 1 1 700 330
+expect_piles 1 12 700 0
+expect_piles 2 1 700 0
 expect_piles 3 4 490 0
 expect_piles 5 1 700 0

@@ -1,11 +1,11 @@
-// Why safe changes are enough when no controls overlap: while any trip is impossible, some control
-// has a change that's useful and safe.
+// Why safe changes are enough when no two controls share a center: while any trip is impossible,
+// some control has a change that's useful and safe.
 //
 // The idea is to look at the control that's farthest from some origin, since no shortest trip from
 // that origin needs its arrows. If it can't get back to the origin, its arrow toward the origin is
 // free. If it can, that takes only one of its arrows, and it has two that face any other group.
 import ../changes { is_safe, is_settled, is_useful }
-import ../geometry { Direction, Rect, are_apart, lies_toward }
+import ../geometry { Direction, Rect, are_apart, lead, lies_toward }
 import ../links { Links }
 import ../trips { Trip, is_connected, is_within, press, press_all, reaches }
 
@@ -136,15 +136,6 @@ proof fn unlinked_arrow_is_needless(
   require is_at_rest(rects, links), from < rects.size, to < rects.size
   require lies_toward(rects[from], direction, rects[to])
   claim if links.target(from, direction) is none { reaches(links, from, to) }
-}
-
-spec fn lead(from: Rect, direction: Direction, to: Rect) -> Int {
-  match direction {
-    :up => from.y - to.y
-    :down => to.y - from.y
-    :left => from.x - to.x
-    :right => to.x - from.x
-  }
 }
 
 // Something that `other` reaches lies in a second direction from `from`.
