@@ -1,5 +1,5 @@
 import ./model
-import ./screens { Tile, rects_of }
+import ./screens { Tile, rects_of, separate_rects_of }
 
 const button = Rect { x: 0, y: 0, width: 40, height: 20 }
 
@@ -41,6 +41,15 @@ test "directions are the model's" (tiles: [Tile; 2], anywhere: [Rect; 2], direct
   for rects in [rects_of(tiles), copy anywhere[..]] {
     expect lies_toward(rects[0], direction, rects[1])
       == model.lies_toward(rects[0], direction, rects[1])
+  }
+}
+
+test "controls that don't overlap lie just where the old module looks" (tiles: List<Tile>) {
+  rects = separate_rects_of(tiles)
+  for from in rects {
+    for to in rects {
+      expect Direction.all.all(key => lies_toward(from, key, to) == model.is_clear(from, key, to))
+    }
   }
 }
 

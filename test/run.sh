@@ -47,6 +47,20 @@ expect_line 'Stranded by the new links: none'
 sed -n '/^Changed links/,/^$/p' out | awk 'NR > 2 && NF { print $1, $2, $3, $4 }' > changes
 awk 'BEGIN { for (i = 0; i < 400; i++) print "field" i, "down", "button" i, "link" i }' | diff - changes
 
+# Each of 750 cards holds a close button, and a picture that holds a zoom button.
+awk 'BEGIN {
+  for (i = 0; i < 750; i++) {
+    x = i % 30 * 220
+    y = int(i / 30) * 170
+    print "card" i, x, y, 200, 150
+    print "close" i, x + 170, y + 6, 24, 24
+    print "picture" i, x + 10, y + 10, 150, 100
+    print "zoom" i, x + 80, y + 50, 24, 24
+  }
+}' | to_layout > cards.json
+expect_exit 0 cards.json
+expect_line 'Stranded by the new links: none'
+
 # No arrow can lead from one of these to another.
 awk 'BEGIN { for (i = 0; i < 500; i++) print "layer" i, 0, 0, 20, 20 }' | to_layout > stack.json
 expect_exit 1 stack.json
@@ -61,27 +75,35 @@ expect_exit 1 parked.json
 still_stranded > stranded
 awk 'BEGIN { for (i = 1000; i < 1200; i++) print "  hidden" i "  no way in" }' | diff - stranded
 
+# Counting the ones that are left stranded keeps the search from saving time by giving up.
+expect_stranded() {
+  expect_exit $(($1 > 0)) "$2"
+  left=$(still_stranded | wc -l)
+  [ "$left" -eq "$1" ] || { echo "$2: $left are stranded, not $1"; exit 1; }
+}
+
+random='
+  function below(limit) { seed = seed * 16807 % 2147483647; return seed % limit }
+  function scatter(count,  i) {
+    for (i = 0; i < count; i++) {
+      print "loose" i, below(1000), below(1000), 20 + below(180), 15 + below(45)
+    }
+  }'
+
 # Usage: expect_piles PILES SPREAD CONTROLS STRANDED
-# Draws overlapping piles among scattered controls, so that the search runs out of safe changes.
-# A control is less than SPREAD from its pile's corner. Counting the ones that are left stranded
-# keeps the search from saving time by giving up.
+# Draws overlapping piles among scattered controls. A control is less than SPREAD from its pile's
+# corner. If too many share a center, the search runs out of safe changes.
 expect_piles() {
-  awk -v piles="$1" -v spread="$2" -v count="$3" '
-    function below(limit) { seed = seed * 16807 % 2147483647; return seed % limit }
+  awk -v piles="$1" -v spread="$2" -v count="$3" "$random"'
     BEGIN {
       seed = 1000 * piles + spread
-      for (i = 0; i < count * 13 / 70; i++) {
-        print "loose" i, below(1000), below(1000), 20 + below(180), 15 + below(45)
-      }
-
+      scatter(count * 13 / 70)
       for (i = 0; i < count * 57 / 70; i++) {
         shift = i % piles * 7
         print "piled" i, 500 + shift + below(spread), 500 + shift + below(spread), 40, 20
       }
     }' | to_layout > "piles-$1-$2.json"
-  expect_exit $(($4 > 0)) "piles-$1-$2.json"
-  left=$(still_stranded | wc -l)
-  [ "$left" -eq "$4" ] || { echo "piles-$1-$2.json: $left are stranded, not $4"; exit 1; }
+  expect_stranded "$4" "piles-$1-$2.json"
 }
 
 expect_piles 1 1 700 330
@@ -89,3 +111,12 @@ expect_piles 1 12 700 0
 expect_piles 2 1 700 0
 expect_piles 3 4 490 0
 expect_piles 5 1 700 0
+
+# Hidden controls of two sizes in one corner have two centers, and take many risky changes.
+awk "$random"'
+  BEGIN {
+    seed = 1
+    scatter(60)
+    for (i = 0; i < 240; i++) print "hidden" i, 0, 0, i % 10 ? 40 : 80, 20
+  }' | to_layout > two-sizes.json
+expect_stranded 74 two-sizes.json
