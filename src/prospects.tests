@@ -1,15 +1,7 @@
 import random
 import ./changes { best_change }
 import ./model
-import ./screens { piled_rects, stacked_rects, thinned }
-
-// Points one arrow at any control that lies its way, or at none.
-fn with_random_change(rects: [Rect], links: Links, edit rng: random.Rng) -> Links {
-  from = rng.below(rects.size)
-  direction = Direction.all[rng.below(4)]
-  ahead = set_where(rects.size, to => lies_toward(rects[from], direction, rects[to])).list()
-  links.changed(from, direction, ahead.get(rng.below(ahead.size + 1)))
-}
+import ./screens { piled_rects, stacked_rects, thinned, with_random_change }
 
 fn with_offers(rects: [Rect], links: Links) -> List<Size> {
   List.filled_by(rects.size, from => best_change(rects, links, from)?.from).filter_map(from => from)

@@ -7,6 +7,7 @@ import ./proofs/settled
 import ./prospects { Prospects }
 import ./routes { reached_from }
 import ./trips { is_connected, keeps_trips }
+import ./twins { Twins }
 
 pub fn rewire(rects: [Rect], before: Links) -> Links {
   proved require before.point_true(rects)
@@ -66,14 +67,25 @@ fn take_offers(rects: [Rect], edit links: Links, take offers: List<Change>) {
   proved require links.point_true(rects)
   claim does_no_harm(rects, old links, links)
 
-  var queue = Heap.of(offers, is_cheaper)
+  var queue = Heap.of(offers, is_cheaper), twins = Twins.new()
   while queue.pop(is_cheaper) is some(offer) {
     invariant does_no_harm(rects, old links, links)
+
+    // A twin's word is enough to drop an offer or put it off, but not to make a change.
+    match twins.offer(rects, links, offer.from) {
+      :same_as_twin(none) => continue
+      :same_as_twin(some(change)) if is_cheaper(offer, change) => {
+        queue.push(change, is_cheaper)
+        continue
+      }
+      else => {}
+    }
 
     change = best_change(rects, links, offer.from) else continue
     if not is_cheaper(offer, change) {
       proof changes.safe_change_keeps_trips(links, change.from, change.direction, change.to)
       links = links.changed(change.from, change.direction, change.to)
+      twins = Twins.new()
     }
 
     // Even if that change was made, the control may have another to offer.
@@ -134,7 +146,12 @@ fn follow_up(rects: [Rect], prospects: Prospects, edit trial: Links) {
   claim does_no_harm(rects, old trial, trial)
 
   loop {
-    offers = prospects.under(trial).filter_map(from => best_change(rects, trial, from))
+    var twins = Twins.new()
+    offers = prospects.under(trial).filter_map(from => match twins.offer(rects, trial, from) {
+      :same_as_twin(change) => change
+      :unknown => best_change(rects, trial, from)
+    })
+
     if offers.is_empty() { return }
     take_offers(rects, edit trial, offers)
   }

@@ -3,8 +3,8 @@ import ./links { Neighbors }
 import ./model { connects_all, loses_a_trip }
 import ./old_focus { OldFocus, Score, old_links }
 import ./screens {
-  Tile, piled_rects, rect, rects_of, scattered_tiles, separate_rects_of, sign_in, stacked_rects,
-  thinned, with_own_centers,
+  Tile, piled_rects, rect, rects_of, repeated_rects, scattered_tiles, separate_rects_of, sign_in,
+  stacked_rects, thinned, with_own_centers,
 }
 
 // Rewires a screen, and tests the rules that hold for all screens.
@@ -82,6 +82,14 @@ test "it does so on piles, which take several changes and some risky ones" {
   }
 
   expect risky >= 10  // Otherwise these screens would test very little.
+}
+
+test "it does so on stacks of the same rectangle, which answer for each other" {
+  set_time_limit(120s)
+  for seed in 0..150 {
+    rects = repeated_rects(u64(seed), 6 + seed % 6)
+    expect checked_rewire(rects).rows == model.rewired(rects, model.old_links(rects)).rows
+  }
 }
 
 test "a screen with no controls, or one, has no links" {

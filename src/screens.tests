@@ -1,6 +1,6 @@
 // Screens for the other tests.
 import random
-import ./geometry { Direction, Length, Rect }
+import ./geometry { Direction, Length, Rect, lies_toward }
 import ./links { Links }
 
 pub fn rect(x: i32, y: i32, width: Length, height: Length) -> Rect { Rect { x, y, width, height } }
@@ -81,6 +81,13 @@ pub fn stacked_rects(seed: u64, count: Size) -> List<Rect> {
   rects
 }
 
+// Copies of a few piled rectangles, in any order, with more of the first than of the rest.
+pub fn repeated_rects(seed: u64, count: Size) -> List<Rect> {
+  var rng = random.new(~seed)
+  kinds = piled_rects(seed, 2 + Int(seed % 3))
+  List.filled_by(count, _ => kinds[min(rng.below(kinds.size), rng.below(kinds.size))])
+}
+
 // The same links, with about half of them taken away.
 pub fn thinned(links: Links, seed: u64) -> Links {
   var rng = random.new(seed), kept = copy links
@@ -91,4 +98,14 @@ pub fn thinned(links: Links, seed: u64) -> Links {
   }
 
   kept
+}
+
+// Points one arrow at any control that lies its way, or at none.
+pub fn with_random_change(rects: [Rect], links: Links, edit rng: random.Rng) -> Links {
+  from = rng.below(rects.size)
+  direction = Direction.all[rng.below(4)]
+  ahead = List
+    .filled_by(rects.size, to => Size(to))
+    .filter(to => lies_toward(rects[from], direction, rects[to]))
+  links.changed(from, direction, ahead.get(rng.below(ahead.size + 1)))
 }
