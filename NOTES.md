@@ -28,7 +28,8 @@ None.
 - The old module is src/old_focus.rs. Its score is the gap in the arrow's direction, or 0 if there's
   none, plus twice the sideways distance between the centers. It only links controls that are clear
   of each other, but it scores any that lies in that direction.
-- 0 is the closest score. A module that goes lower has to have its scores shifted.
+- 0 is the closest score. A negative one gives exit code 4, so a module that goes lower has to have
+  its scores shifted. A module that gives an absurdly large link may end the command as a panic.
 - Disabled controls are left out before the old module is asked, so they have no links of their
   own, and no old trip goes through one.
 - Arrows don't wrap around. One with nothing in its direction leaves the focus where it is.
