@@ -7,11 +7,16 @@ None.
 1. An arrow takes me to a control that lies in that direction.
 2. An arrow never takes me to a disabled control.
 3. If I could get from one control to another before, I still can.
-4. If my old links already connected everything, none of them changes.
+4. If my old links connect everything once my pins are in, no other arrow changes. So with no pin in
+   force, old links that already connected everything don't change at all.
 5. If no two of my enabled controls have the same center, I can get from every one to every other,
    however they overlap.
 6. A keypress count is the fewest presses that make the trip.
 7. If a run on my layout exits with 0, I can get from every enabled control to every other.
+8. Every pin in force leads exactly where I pinned it, in whatever links are printed or saved.
+9. Pins cost me none of rules 1, 2, 3 and 5. If they would, they're refused, and no links are printed.
+10. If I save with exit code 0 and use that list as my pins, I get the same links, and none under
+    "Changed links".
 
 ## Other rules
 - B is *clear* to the right of A if B's center is past A's right edge and A's center is short of B's
@@ -48,3 +53,18 @@ None.
   characters, the kind of space and the way that an accent is encoded don't tell ids apart. Letters
   of different alphabets do, even where they look alike.
 - A layout with no enabled control, or just one, counts as connected.
+- A pin names a control by its exact id. All three of its fields are required, and no other is
+  allowed. `"pins": null` is refused.
+- A pin that's set aside needn't lead in its arrow's direction, but its ids have to exist, and it
+  can't share an arrow with another pin. Of several bad pins, the first in the file is named.
+- "Old" means the old module's links without pins, in every table and in rule 3. The search starts
+  from those links with the pins put in, and never changes or undoes a pinned arrow.
+- If two enabled controls share a center, pins are only refused for losing an old trip. Otherwise
+  stranding gives exit code 1, even where a pin is the cause.
+- "Pins in the way" is never empty. It lists each pin in force that has, in its arrow's direction, an
+  enabled control that its `from` can't reach in the outcome. Its "unreached" is the lowest-scoring
+  of those, or the earliest in the file on a tie. If it can't be written, the exit code is 3.
+- "Pinned links" and "Pins set aside" are both printed if the layout has any pin, even one that's
+  set aside. They and "Pins in the way" follow the order of the pins in the file.
+- `--as-pins` changes no exit code and no refusal, so `--from` is still checked, and refused pins
+  still print their table.
