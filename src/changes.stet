@@ -6,6 +6,7 @@
 import ./geometry { Direction, Rect, lies_toward }
 import ./links { Links }
 import ./old_focus { Score, old_scores }
+import ./pins { Pins }
 import ./routes { mark_reached, reached_from }
 import ./trips { keeps_trips, press, reaches }
 
@@ -32,10 +33,10 @@ pub spec fn is_safe(links: Links, from: Size, direction: Direction, to: Size) ->
   reaches(without_arrow, from, former) or reaches(without_arrow, to, former)
 }
 
-// No change to this control's arrows is both useful and safe.
-pub spec fn is_settled(rects: [Rect], links: Links, from: Size) -> Bool {
+// No change to this control's unpinned arrows is both useful and safe.
+pub spec fn is_settled(rects: [Rect], pins: Pins, links: Links, from: Size) -> Bool {
   every direction: Direction {
-    every to in 0..rects.size {
+    pins.has((from, direction)) or every to in 0..rects.size {
       not (is_useful(rects, links, from, direction, to) and is_safe(links, from, direction, to))
     }
   }
@@ -193,20 +194,23 @@ fn first_safe(links: Links, from: Size, direction: Direction, changes: [Change])
   none
 }
 
-// The cheapest change to any of this control's arrows that's both useful and safe.
-pub fn best_change(rects: [Rect], links: Links, from: Size) -> Change? {
+// The cheapest change to any of this control's unpinned arrows that's both useful and safe.
+pub fn best_change(rects: [Rect], pins: Pins, links: Links, from: Size) -> Change? {
   require links.count() == rects.size
   claim if succeeds and result is some(change) {
     change.from == from
+      and not pins.has((from, change.direction))
       and is_useful(rects, links, change.from, change.direction, change.to)
       and is_safe(links, change.from, change.direction, change.to)
   }
 
-  claim if succeeds and result is none { is_settled(rects, links, from) }
+  claim if succeeds and result is none { is_settled(rects, pins, links, from) }
 
-  // It looks at all four arrows, and passes over no cheaper change that's safe.
+  // It looks at every unpinned arrow, and passes over no cheaper change that's safe.
   claim if succeeds {
-    every key: Direction { useful_changes(from: from, direction: key) called }
+    every key: Direction {
+      pins.has((from, key)) or useful_changes(from: from, direction: key) called
+    }
   }
 
   claim if succeeds {
@@ -216,6 +220,7 @@ pub fn best_change(rects: [Rect], links: Links, from: Size) -> Change? {
   is_reached = reached_from(links, from)
   var best: Change? = none
   for direction in Direction.all {
+    if pins.has((from, direction)) { continue }
     useful = useful_changes(rects, links, from, direction, is_reached)
     change = first_safe(links, from, direction, useful) else continue
     if best is some(earlier) and not is_cheaper(change, earlier) { continue }

@@ -2,6 +2,7 @@
 import ./changes { Change }
 import ./geometry { Direction, Rect }
 import ./links { Links, Neighbors }
+import ./pins { Pins }
 import ./survey { Stranded, Trouble }
 
 fn center(rect: Rect) -> (F64, F64) {
@@ -160,44 +161,54 @@ fn useful_changes(rects: [Rect], links: Links, from: Size, direction: Direction)
   changes
 }
 
+fn unpinned(pins: Pins, from: Size) -> List<Direction> {
+  Direction.all.filter(direction => not pins.has((from, direction)))
+}
+
+pub fn with_pins(before: Links, pins: Pins) -> Links {
+  var links = before
+  for (from, direction), to in pins { links = links.changed(from, direction, to) }
+  links
+}
+
 pub fn applied(links: Links, change: Change) -> Links {
   links.changed(change.from, change.direction, change.to)
 }
 
-// The first of all the changes to this control's arrows that add a trip and lose none.
-pub fn best_change(rects: [Rect], links: Links, from: Size) -> Change? {
-  useful = Direction.all.flat_map(direction => useful_changes(rects, links, from, direction))
+// The first of all the changes to this control's unpinned arrows that add a trip and lose none.
+pub fn best_change(rects: [Rect], pins: Pins, links: Links, from: Size) -> Change? {
+  useful = unpinned(pins, from).flat_map(direction => useful_changes(rects, links, from, direction))
   useful.filter(change => not loses_a_trip(links, applied(links, change))).min_by(rank)
 }
 
 // Each control's best change, in order.
-pub fn offers(rects: [Rect], links: Links) -> List<Change> {
-  changes = List.filled_by(rects.size, from => best_change(rects, links, from))
+pub fn offers(rects: [Rect], pins: Pins, links: Links) -> List<Change> {
+  changes = List.filled_by(rects.size, from => best_change(rects, pins, links, from))
   changes.filter_map(change => change).sorted_by(rank)
 }
 
-fn after_safe_changes(rects: [Rect], take start: Links) -> Links {
-  var links = start, waiting = offers(rects, links)
+fn after_safe_changes(rects: [Rect], pins: Pins, take start: Links) -> Links {
+  var links = start, waiting = offers(rects, pins, links)
   while not waiting.is_empty() {
     offer = waiting.remove(0)
-    if best_change(rects, links, offer.from) is some(change) {
+    if best_change(rects, pins, links, offer.from) is some(change) {
       if (change.cost, change.score) <= (offer.cost, offer.score) { links = applied(links, change) }
       waiting.push(change)
       waiting.sort_by(rank)
     }
 
-    if waiting.is_empty() { waiting = offers(rects, links) }
+    if waiting.is_empty() { waiting = offers(rects, pins, links) }
   }
 
   links
 }
 
-fn after_risky_change(rects: [Rect], links: Links) -> Links? {
+fn after_risky_change(rects: [Rect], pins: Pins, links: Links) -> Links? {
   for from in 0..rects.size {
-    for direction in Direction.all {
+    for direction in unpinned(pins, from) {
       useful = useful_changes(rects, links, from, direction)
       change = useful.min_by(rank) else continue
-      trial = after_safe_changes(rects, applied(links, change))
+      trial = after_safe_changes(rects, pins, applied(links, change))
       if not loses_a_trip(links, trial) { return trial }
     }
   }
@@ -205,15 +216,15 @@ fn after_risky_change(rects: [Rect], links: Links) -> Links? {
   none
 }
 
-// The search as README.md describes it.
-pub fn rewired(rects: [Rect], before: Links) -> Links {
-  var links = after_safe_changes(rects, before)
-  while after_risky_change(rects, links) is some(better) { links = better }
+// The search as README.md describes it. `before` has the old links, without the pins.
+pub fn rewired(rects: [Rect], pins: Pins, before: Links) -> Links {
+  var links = after_safe_changes(rects, pins, with_pins(before, pins))
+  while after_risky_change(rects, pins, links) is some(better) { links = better }
 
   loop {
     untidy = copy links
     for from in 0..rects.size {
-      for direction in Direction.all {
+      for direction in unpinned(pins, from) {
         undone = links.changed(from, direction, before.target(from, direction))
         if not loses_a_trip(links, undone) { links = undone }
       }

@@ -7,6 +7,7 @@ import bitset { BitSet }
 import graph { Graph }
 import ./geometry { Direction, Rect, lies_toward }
 import ./links { Links }
+import ./pins { Pins }
 
 data Arrow {
   from: Size,
@@ -17,11 +18,12 @@ data Arrow {
 
 pub type Prospects { links: Links, arrows: List<Arrow> }
 
-pub fn Prospects.of(rects: [Rect], links: Links) -> Prospects {
+pub fn Prospects.of(rects: [Rect], pins: Pins, links: Links) -> Prospects {
   backward = links.graph().reversed()
   var arrows = List<Arrow>()
   for from, here in rects {
     for direction in Direction.all {
+      if pins.has((from, direction)) { continue }
       ahead = set_where(rects.size, to => lies_toward(here, direction, rects[to]))
       if ahead.is_empty() { continue }
       detours = detours_around(links, backward, from, direction)

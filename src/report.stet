@@ -4,6 +4,7 @@ import ./geometry { Direction }
 import ./layout { Layout, centers_differ, no_link }
 import ./links { Links }
 import ./old_focus { OldFocus, old_links }
+import ./pins { Pins }
 import ./rewire { rewire }
 import ./routes { presses_from }
 import ./survey { Tally, Trouble }
@@ -36,7 +37,7 @@ pub fn Report.of(layout: Layout) -> Report {
 
   rects = layout.rects()
   before = old_links(rects)
-  Report { layout, before, after: rewire(rects, before) }
+  Report { layout, before, after: rewire(rects, Pins(), before) }
 }
 
 // `start` is the control that the table of keypresses counts from. With none, that table is left

@@ -2,15 +2,16 @@ import ./geometry { Direction, lies_toward }
 import ./links { Neighbors }
 import ./model { connects_all, loses_a_trip }
 import ./old_focus { OldFocus, Score, old_links }
+import ./pins { with_pins }
 import ./screens {
-  Tile, piled_rects, rect, rects_of, repeated_rects, scattered_tiles, separate_rects_of, sign_in,
-  stacked_rects, thinned, with_own_centers,
+  Tile, piled_rects, random_pins, rect, rects_of, repeated_rects, scattered_tiles,
+  separate_rects_of, sign_in, stacked_rects, thinned, with_own_centers,
 }
 
 // Rewires a screen, and tests the rules that hold for all screens.
 fn checked_rewire(rects: [Rect]) -> Links {
   before = old_links(rects)
-  after = rewire(rects, before)
+  after = rewire(rects, Pins(), before)
   for from, here in rects {
     for direction in Direction.all {
       if after.target(from, direction) is some(to) {
@@ -52,10 +53,10 @@ test "if the cheapest safe change connects everything, it's the only one that's 
     before = old_links(rects)
     if connects_all(before) { continue }
 
-    offers = model.offers(rects, before)
+    offers = model.offers(rects, Pins(), before)
     after = model.applied(before, offers.first() else continue)
     if connects_all(after) {
-      expect rewire(rects, before).rows == after.rows
+      expect rewire(rects, Pins(), before).rows == after.rows
       mended += 1
     }
   }
@@ -65,7 +66,7 @@ test "if the cheapest safe change connects everything, it's the only one that's 
 
 test "the whole search makes the same changes as the model" (tiles: [Tile; 8]) {
   rects = rects_of(tiles)
-  expect checked_rewire(rects).rows == model.rewired(rects, model.old_links(rects)).rows
+  expect checked_rewire(rects).rows == model.rewired(rects, Pins(), model.old_links(rects)).rows
 }
 
 test "it does so on piles, which take several changes and some risky ones" {
@@ -73,11 +74,11 @@ test "it does so on piles, which take several changes and some risky ones" {
   for seed in 0..400 {
     for rects in [piled_rects(u64(seed), 4 + seed % 5), stacked_rects(u64(seed), 4 + seed % 5)] {
       before = if seed % 4 == 0 { thinned(old_links(rects), u64(seed)) } else { old_links(rects) }
-      expect rewire(rects, before).rows == model.rewired(rects, before).rows
+      expect rewire(rects, Pins(), before).rows == model.rewired(rects, Pins(), before).rows
 
       var cautious = copy before
-      make_safe_changes(rects, edit cautious)
-      if after_risky_change(rects, cautious) is not none { risky += 1 }
+      make_safe_changes(rects, Pins(), edit cautious)
+      if after_risky_change(rects, Pins(), cautious) is not none { risky += 1 }
     }
   }
 
@@ -88,7 +89,7 @@ test "it does so on stacks of the same rectangle, which answer for each other" {
   set_time_limit(120s)
   for seed in 0..150 {
     rects = repeated_rects(u64(seed), 6 + seed % 6)
-    expect checked_rewire(rects).rows == model.rewired(rects, model.old_links(rects)).rows
+    expect checked_rewire(rects).rows == model.rewired(rects, Pins(), model.old_links(rects)).rows
   }
 }
 
@@ -131,7 +132,7 @@ test "so are piles of them, whatever the old module links and however it scores"
   for seed in 0..1000 {
     rects = with_own_centers(piled_rects(u64(seed), 2 + seed % 12))
     expect connects_all(checked_rewire(rects))
-    expect connects_all(rewire(rects, thinned(old_links(rects), u64(seed))))
+    expect connects_all(rewire(rects, Pins(), thinned(old_links(rects), u64(seed))))
     with OldFocus = OddScores { seed } { expect connects_all(checked_rewire(rects)) }
   }
 }
@@ -150,7 +151,7 @@ test "every change that's left is needed" {
     }
 
     var untidy = copy before
-    make_safe_changes(rects, edit untidy)
+    make_safe_changes(rects, Pins(), edit untidy)
     expect not loses_a_trip(untidy, after)
     if connects_all(untidy) and untidy.rows != after.rows { tidied += 1 }
   }
@@ -177,7 +178,7 @@ test "a button in a text area's corner is connected" {
 test "two with the same center are connected by way of others, though no single change is safe" {
   rects = [rect(0, 0, 5, 4), rect(0, 4, 8, 4), rect(-1, -1, 7, 6), rect(0, 1, 7, 3)]
   var cautious = old_links(rects)
-  make_safe_changes(rects, edit cautious)
+  make_safe_changes(rects, Pins(), edit cautious)
   expect not connects_all(cautious)
   expect connects_all(checked_rewire(rects))
 }
@@ -245,4 +246,36 @@ test "an arrow that the old module leaves unlinked stays so, if all is connected
   rows = [Neighbors { down: 1 }, Neighbors { left: 0 }]
   OldFocus.nearest.answer_next(copy rows)
   expect checked_rewire(rects).rows == rows
+}
+
+test "pinning the cheaper way to a stranded link leaves the other" {
+  pins = Pins.of_pairs([((0, :down), 2)])
+  expect rewire(sign_in(), pins, old_links(sign_in())).rows
+    == [Neighbors { down: 2 }, Neighbors { up: 0, down: 2 }, Neighbors { up: 1 }]
+}
+
+test "with pins, the search makes the model's changes, and none to a pinned arrow" {
+  set_time_limit(120s)
+  var mended = 0, risky = 0
+  for seed in 0..250 {
+    for rects in [
+      rects_of(scattered_tiles(u64(seed), 3 + seed % 6)),
+      stacked_rects(u64(seed), 4 + seed % 5),
+      repeated_rects(u64(seed), 6 + seed % 4),
+    ] {
+      before = old_links(rects)
+      pins = random_pins(rects, before, u64(seed))
+      start = with_pins(before, pins)
+      after = rewire(rects, pins, start)
+      expect after.rows == model.rewired(rects, pins, before).rows
+      for (from, direction), to in pins { expect after.target(from, direction) == to }
+
+      var cautious = copy start
+      make_safe_changes(rects, pins, edit cautious)
+      if after_risky_change(rects, pins, cautious) is not none { risky += 1 }
+      if after.rows != start.rows { mended += 1 }
+    }
+  }
+
+  expect mended >= 200 and risky >= 10  // Otherwise these screens would test very little.
 }

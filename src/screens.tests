@@ -2,6 +2,7 @@
 import random
 import ./geometry { Direction, Length, Rect, lies_toward }
 import ./links { Links }
+import ./pins { Pins }
 
 pub fn rect(x: i32, y: i32, width: Length, height: Length) -> Rect { Rect { x, y, width, height } }
 
@@ -104,8 +105,28 @@ pub fn thinned(links: Links, seed: u64) -> Links {
 pub fn with_random_change(rects: [Rect], links: Links, edit rng: random.Rng) -> Links {
   from = rng.below(rects.size)
   direction = Direction.all[rng.below(4)]
+  links.changed(from, direction, random_target(rects, from, direction, edit rng))
+}
+
+fn random_target(rects: [Rect], from: Size, direction: Direction, edit rng: random.Rng) -> Size? {
   ahead = List
     .filled_by(rects.size, to => Size(to))
     .filter(to => lies_toward(rects[from], direction, rects[to]))
-  links.changed(from, direction, ahead.get(rng.below(ahead.size + 1)))
+  ahead.get(rng.below(ahead.size + 1))
+}
+
+// Pins anything from one arrow to most of them, in any order. Half or more keep their link.
+pub fn random_pins(rects: [Rect], links: Links, seed: u64) -> Pins {
+  var rng = random.new(seed), pins = Pins()
+  if rects.is_empty() { return pins }
+  for _ in 0..=rng.below(6 * rects.size) {
+    (from, direction) = (Size(rng.below(rects.size)), Direction.all[rng.below(4)])
+    pins[(from, direction)] = if rng.below(2) == 0 {
+      links.target(from, direction)
+    } else {
+      random_target(rects, from, direction, edit rng)
+    }
+  }
+
+  pins
 }

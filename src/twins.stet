@@ -1,12 +1,15 @@
 // Saves asking each of a stack of controls for its best change.
 //
-// *Twins* have the same rectangle and the same links. None lies in a direction from another, so the
-// same changes are useful to each, at the same cost. They only differ in that a change isn't safe
-// for a twin whose own arrow is needed for the detour. No detour needs a twin that has no way in,
-// so that one's best change is the best for all that aren't on its detour.
+// *Twins* have the same rectangle, the same links and the same arrows pinned. None lies in a
+// direction from another, so the same changes are useful to each, at the same cost. They only
+// differ in that a change isn't safe for a twin whose own arrow is needed for the detour. No detour
+// needs a twin that has no way in, so that one's best change is the best for all that aren't on its
+// detour.
+import arrays
 import ./changes { Change, best_change }
-import ./geometry { Rect }
+import ./geometry { Direction, Rect }
 import ./links { Links, Neighbors }
+import ./pins { Pins }
 
 data Answer { change: Change?, detour: List<Int> }
 
@@ -14,39 +17,45 @@ data Answer { change: Change?, detour: List<Int> }
 type Knowledge = asked_once | answer(Answer) | all_have_a_way_in
 
 // What's known under one set of links. Make a new one when they change.
-pub type Twins { known: Map<(Rect, Neighbors), Knowledge> }
+pub type Twins { known: Map<(Rect, Neighbors, [Bool; 4]), Knowledge> }
 
 pub fn Twins.new() -> Twins { Twins { known: Map() } }
 
 pub type Offer = same_as_twin(Change?) | unknown
 
 // What `best_change` would give for this control, if a twin can tell.
-pub fn Twins.offer(edit self, rects: [Rect], links: Links, from: Size) -> Offer {
-  key = (rects[from], links.rows[from])
+pub fn Twins.offer(edit self, rects: [Rect], pins: Pins, links: Links, from: Size) -> Offer {
+  key = (rects[from], links.rows[from], pinned_arrows(pins, from))
   edit known = @known.get(key) else {
     @known[key] = :asked_once
     return :unknown
   }
 
-  if known is :asked_once { known = ask_twin(rects, links, from) }
+  if known is :asked_once { known = ask_twin(rects, pins, links, from) }
   :answer(answer) = known else return :unknown
   if answer.detour.has(from) { return :unknown }
   :same_as_twin(answer.change.map(change => Change { ..change, from }))
 }
 
-fn twin_with_no_way_in(rects: [Rect], links: Links, control: Size) -> Size? {
+fn pinned_arrows(pins: Pins, control: Size) -> [Bool; 4] {
+  arrays.map(Direction.all, direction => pins.has((control, direction)))
+}
+
+fn twin_with_no_way_in(rects: [Rect], pins: Pins, links: Links, control: Size) -> Size? {
   sources = links.graph().reversed()
   for other, row in links.rows {
-    is_twin = rects[other] == rects[control] and row == links.rows[control]
+    is_twin = rects[other] == rects[control]
+      and row == links.rows[control]
+      and pinned_arrows(pins, other) == pinned_arrows(pins, control)
     if is_twin and sources.successors(other).is_empty() { return other }
   }
 
   none
 }
 
-fn ask_twin(rects: [Rect], links: Links, from: Size) -> Knowledge {
-  twin = twin_with_no_way_in(rects, links, from) else return :all_have_a_way_in
-  change = best_change(rects, links, twin)
+fn ask_twin(rects: [Rect], pins: Pins, links: Links, from: Size) -> Knowledge {
+  twin = twin_with_no_way_in(rects, pins, links, from) else return :all_have_a_way_in
+  change = best_change(rects, pins, links, twin)
   :answer(Answer { change, detour: change.map(best => detour_after(links, best)) else [] })
 }
 

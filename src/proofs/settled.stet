@@ -1,5 +1,5 @@
-// Why safe changes are enough when no two controls share a center: while any trip is impossible,
-// some control has a change that's useful and safe.
+// Why safe changes are enough when nothing is pinned and no two controls share a center: while any
+// trip is impossible, some control has a change that's useful and safe.
 //
 // The idea is to look at the control that's farthest from some origin, since no shortest trip from
 // that origin needs its arrows. If it can't get back to the origin, its arrow toward the origin is
@@ -7,6 +7,7 @@
 import ../changes { is_safe, is_settled, is_useful }
 import ../geometry { Direction, Rect, are_apart, lead, lies_toward }
 import ../links { Links }
+import ../pins { Pins }
 import ../trips { Trip, is_connected, is_within, press, press_all, reaches }
 
 // Of the first `count` controls, all that `hub` reaches are this near to the origin.
@@ -122,7 +123,7 @@ proof fn one_arrow_is_spare(
 spec fn is_at_rest(rects: [Rect], links: Links) -> Bool {
   are_apart(rects)
     and links.point_true(rects)
-    and every from in 0..rects.size { is_settled(rects, links, from) }
+    and every from in 0..rects.size { is_settled(rects, Pins(), links, from) }
 }
 
 // An arrow with no link is safe to point anywhere, so it's only left that way if it's of no use.
@@ -264,11 +265,12 @@ proof fn farthest_reaches(
   }
 }
 
-pub proof fn settled_links_connect(rects: [Rect], links: Links) {
-  require links.point_true(rects), every from in 0..rects.size { is_settled(rects, links, from) }
-  claim if are_apart(rects) { is_connected(links) }
+pub proof fn settled_links_connect(rects: [Rect], pins: Pins, links: Links) {
+  require links.point_true(rects)
+  require every from in 0..rects.size { is_settled(rects, pins, links, from) }
+  claim if pins.is_empty() and are_apart(rects) { is_connected(links) }
 
-  if are_apart(rects) {
+  if pins.is_empty() and are_apart(rects) {
     prove every hub in 0..rects.size {
       every other in 0..rects.size { reaches(links, hub, other) }
     } by {
