@@ -1,7 +1,8 @@
-// Reads a screen's controls from JSON.
+// Reads a screen's controls and pins from JSON.
 import json { Json }
 import unicode
 import ./geometry { Direction, Length, Rect, are_apart, lies_toward }
+import ./pins { Pins, pins_point_true }
 
 pub type Id = Text where not it.is_blank(), "can't be blank"
 
@@ -58,9 +59,24 @@ pub spec fn centers_differ(controls: [Control]) -> Bool {
 // What the report has in place of an id where an arrow leads nowhere.
 pub const no_link = "(none)"
 
+// A pin as it's written, by ids. `to` may be `no_link`.
+pub data Pin is Json { from: Text, arrow: Direction, to: Text }
+
+// It's from or to a disabled control.
+pub spec fn Pin.is_set_aside(self, controls: [Control]) -> Bool {
+  any control in controls {
+    control.disabled and (control.id == @from or control.id == @to)
+  }
+}
+
 // The rest of the program names a control by its position in `enabled`, so a link has no way to
 // name a disabled one.
-pub type Layout { pub readonly enabled: List<Control>, pub readonly disabled: List<Control> }
+pub type Layout {
+  pub readonly enabled: List<Control>,
+  pub readonly disabled: List<Control>,
+  pub readonly pins: Pins,  // Those that are in force.
+  pub readonly set_aside: List<Pin>,
+}
   claim every control in @enabled { not control.disabled }
 
   // Nor can the report, which names a control by its id.
@@ -71,6 +87,17 @@ pub type Layout { pub readonly enabled: List<Control>, pub readonly disabled: Li
   claim every at, control in @enabled {
     control.id != no_link and every earlier in 0..at { @enabled[earlier].id != control.id }
   }
+
+  claim lie_their_way(@pins, @enabled)
+
+spec fn lie_their_way(pins: Pins, enabled: [Control]) -> Bool {
+  every (from, direction), target in pins {
+    from < enabled.size
+      and if target is some(to) {
+        to < enabled.size and enabled[to].lies_from(direction, enabled[from])
+      }
+  }
+}
 
 pub data DuplicateId { id: Text }
 
@@ -119,7 +146,47 @@ fn check_clear(controls: [Control]) {
   }
 }
 
-pub fn Layout.of(controls: [Control]) -> Layout {
+pub type PinFault = unknown_id(Text) | pinned_twice | wrong_way
+
+pub data BadPin { pin: Pin, fault: PinFault }
+
+// Returns the pins that are in force, and those that are set aside.
+fn place_pins(written: [Pin], enabled: [Control], disabled: [Control]) -> (Pins, List<Pin>) {
+  var positions = Map<Text, Size>(), disabled_ids = Set<Text>()
+  for at, control in enabled { positions[control.id] = at }
+  for control in disabled { disabled_ids.add(control.id) }
+
+  var pins = Pins(), set_aside = List<Pin>(), arrows = Set<(Text, Direction)>()
+  for pin in written {
+    if not positions.has(pin.from) and not disabled_ids.has(pin.from) {
+      fail BadPin { pin, fault: :unknown_id(pin.from) }
+    }
+
+    if not positions.has(pin.to) and not disabled_ids.has(pin.to) and pin.to != no_link {
+      fail BadPin { pin, fault: :unknown_id(pin.to) }
+    }
+
+    if arrows.has((pin.from, pin.arrow)) { fail BadPin { pin, fault: :pinned_twice } }
+    arrows.add((pin.from, pin.arrow))
+
+    if disabled_ids.has(pin.from) or disabled_ids.has(pin.to) {
+      set_aside.push(pin)
+      continue
+    }
+
+    from = positions[pin.from]
+    target: Size? = if pin.to == no_link { none } else { positions[pin.to] }
+    if target is some(to) and not lies_toward(enabled[from].rect(), pin.arrow, enabled[to].rect()) {
+      fail BadPin { pin, fault: :wrong_way }
+    }
+
+    pins[(from, pin.arrow)] = target
+  }
+
+  (pins, set_aside)
+}
+
+pub fn Layout.of(controls: [Control], written: [Pin]) -> Layout {
   claim if succeeds {
     result.enabled == controls.filter(control => not control.disabled)
       and result.disabled == controls.filter(control => control.disabled)
@@ -127,17 +194,18 @@ pub fn Layout.of(controls: [Control]) -> Layout {
 
   check_unique(controls)
   check_clear(controls)
-  Layout {
-    enabled: controls.filter(control => not control.disabled),
-    disabled: controls.filter(control => control.disabled),
-  }
+  enabled = controls.filter(control => not control.disabled)
+  disabled = controls.filter(control => control.disabled)
+  (pins, set_aside) = place_pins(written, enabled, disabled)
+  Layout { enabled, disabled, pins, set_aside }
 }
 
-data LayoutFile is Json { controls: List<Control> }
+data LayoutFile is Json { controls: List<Control>, pins: List<Pin> = [] }
 
 // Unknown fields are refused, since a misspelled "disabled" would leave its control enabled.
 pub fn Layout.parse(source: [u8]) -> Layout {
-  Layout.of(json.decode_strict<LayoutFile>(source).controls)
+  file = json.decode_strict<LayoutFile>(source)
+  Layout.of(file.controls, file.pins)
 }
 
 pub fn Layout.rects(self) -> List<Rect> {
@@ -151,6 +219,7 @@ pub fn Layout.rects(self) -> List<Rect> {
   }
 
   claim if centers_differ(@enabled) { are_apart(result) }
+  claim pins_point_true(@pins, result)
 
   @enabled.map(control => control.rect())
 }

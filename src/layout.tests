@@ -29,7 +29,7 @@ test "an id that would print like no link, or like nothing, is refused" {
 // A layout with an enabled control and a disabled one.
 fn with_ids(enabled: Id, disabled: Id) -> Layout {
   control = Control { id: enabled, x: 0, y: 0, width: 1, height: 1 }
-  Layout.of([control, Control { ..control, id: disabled, disabled: true }])
+  Layout.of([control, Control { ..control, id: disabled, disabled: true }], [])
 }
 
 // All the characters that have this Unicode property.
@@ -94,4 +94,70 @@ test "a bad value is refused, with its place" {
 
   blank = each(" ", "\u{a0}")
   expect parse_controls(save.replace("save", blank)) fails json.Error { path: "controls[0].id", .. }
+}
+
+// `open` is to the right of `save`, and so is `undo`, which is disabled.
+fn parse_pins(pins: Str) -> Layout {
+  open = save.replace("save", "open").replace("-5", "90")
+  Layout.parse("\{\"controls\": [{undo}, {save}, {open}], \"pins\": {pins}}")
+}
+
+fn pinning(pins: [Pin]) -> Layout { parse_pins(json.encode(copy pins)) }
+
+fn pin(from: Str, arrow: Direction, to: Str) -> Pin { Pin { from, arrow, to } }
+
+test "pins in force name enabled controls by position, and keep their order" {
+  layout =
+    pinning([pin("open", :left, "save"), pin("save", :up, "(none)"), pin("save", :right, "open")])
+  expect layout.pins.into_list() == [((1, :left), 0), ((0, :up), none), ((0, :right), 1)]
+  expect layout.set_aside.is_empty()
+}
+
+test "a pin from or to a disabled control is set aside, whichever way it leads" {
+  pins = [pin("undo", :up, "(none)"), pin("save", :left, "undo"), pin("undo", :down, "open")]
+  layout = pinning(pins)
+  expect layout.pins.is_empty() and layout.set_aside == pins
+}
+
+test "a pin with an id that no control has is refused, even if it would be set aside" {
+  (id, known) = (each("nope", "", "save ", "Save"), each("open", "undo"))
+  bad = each(pin(id, :left, known), pin(known, :left, id), pin(id, :left, "(none)"))
+  expect pinning([bad]) fails BadPin { pin: bad, fault: :unknown_id(id) }
+}
+
+test "a pin can't be from no link" {
+  expect pinning([pin("(none)", :up, "(none)")]) fails BadPin { fault: :unknown_id("(none)"), .. }
+}
+
+test "an arrow can't be pinned twice, even alike or by pins that are set aside" {
+  from = each("save", "undo")
+  second = pin(from, :right, each("open", "undo", "(none)"))
+  expect pinning([pin(from, :right, each("open", "undo", "(none)")), second]) fails BadPin {
+    pin: second,
+    fault: :pinned_twice,
+  }
+}
+
+test "a pin in force has to lead in its arrow's direction" {
+  bad = each(pin("save", :left, "open"), pin("save", :up, "open"), pin("save", :right, "save"))
+  expect pinning([bad, pin("nope", :up, "save")]) fails BadPin { pin: bad, fault: :wrong_way }
+}
+
+test "a pin has just its three fields, and one of the four arrows" {
+  expect parse_pins(`[{"from": "save", "arrow": "right", "to": "open"}]`) succeeds
+  expect parse_pins(
+    each(
+      `[{"arrow": "right", "to": "open"}]`,
+      `[{"from": "save", "to": "open"}]`,
+      `[{"from": "save", "arrow": "right"}]`,
+      `[{"from": "save", "arrow": "right", "to": null}]`,
+      `[{"from": "save", "arrow": "right", "to": "open", "why": ""}]`,
+      `[{"from": "save", "arrow": "Right", "to": "open"}]`,
+      `[{"from": "save", "arrow": 3, "to": "open"}]`,
+      `[{"from": "save", "arrow": {"right": null}, "to": "open"}]`,
+      `[{"from": "save", "arrow": {"right": []}, "to": "open"}]`,
+      `[["save", "right", "open"]]`,
+      "null",
+    )
+  ) fails json.Error { .. }
 }

@@ -4,7 +4,7 @@
 import cli
 import io
 import json
-import ./layout { DuplicateId, Layout, UnclearId, centers_differ }
+import ./layout { BadPin, DuplicateId, Layout, UnclearId, centers_differ }
 import ./links { WrongLink }
 import ./old_focus { BadAnswer }
 import ./report { Report }
@@ -13,13 +13,21 @@ import ./trips { is_connected }
 
 // Rewires a screen's arrow keys so that every control can be reached and left.
 data Options {
-  file: cli.FileOrDash?,  // the controls, in JSON (default: standard input)
+  file: cli.FileOrDash?,  // the controls and pins, in JSON (default: standard input)
   from: Text?,            // count keypresses from this control (default: the first enabled one)
 }
 
 Options is cli.Cli { file as "LAYOUT", from as "--from ID" }
 
 type Failure = bad_input(LogLine) | output_lost(LogLine) | bad_old_module(LogLine)
+
+fn pin_fault_text(bad: BadPin) -> LogLine {
+  match bad.fault {
+    :unknown_id(id) => "no control has the id {id}"
+    :pinned_twice => "that arrow is pinned already"
+    :wrong_way => "its target {bad.pin.to} doesn't lie in that direction"
+  }
+}
 
 fn read_layout(file: cli.FileOrDash?) -> Layout {
   Layout.parse(io.reader_or_stdin(file?.path()).read_all()) catch e {
@@ -28,6 +36,7 @@ fn read_layout(file: cli.FileOrDash?) -> Layout {
       json.Error(reason) => "{reason}"
       DuplicateId(duplicate) => "two controls have the id {duplicate.id}"
       UnclearId(unclear) => "the id {unclear.id} would be mistaken for another, or for no link"
+      BadPin(bad) => "the {bad.pin.arrow} pin from {bad.pin.from}: {pin_fault_text(bad)}"
     })
   }
 }

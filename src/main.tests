@@ -1,7 +1,7 @@
 // These tests run the real main, with the real Rust module, on a simulated machine.
 import server/scenarios { CommandResult, run_command, start_command }
-import ./geometry { Rect }
-import ./layout { Control }
+import ./geometry { Direction, Rect }
+import ./layout { Control, Pin }
 import ./links { Links, Neighbors }
 import ./model
 import ./old_focus { OldFocus }
@@ -134,6 +134,29 @@ test "an id that hides a zero-width space can't pass for a disabled control's" w
   with_tool(() => {
     expect run_command("", input: sign_in.replace("forgot", "passkey\u{200b}"))
       == refusal("the id passkey would be mistaken for another, or for no link")
+  })
+}
+
+fn pin(from: Str, arrow: Direction, to: Str) -> Pin { Pin { from, arrow, to } }
+
+fn sign_in_with(pins: [Pin]) -> Text {
+  sign_in.replace(`"controls"`, `"pins": ` + json.encode(copy pins) + `, "controls"`)
+}
+
+test "a bad pin is refused, with its control" with scenarios {
+  with_tool(() => {
+    expect run_command("", input: sign_in_with([pin("password", :up, "register")]))
+      == refusal("the up pin from password: its target register doesn't lie in that direction")
+    expect run_command("", input: sign_in_with([pin("password", :up, "mail")]))
+      == refusal("the up pin from password: no control has the id mail")
+    expect run_command("", input: sign_in_with(List.filled(2, pin("passkey", :left, "(none)"))))
+      == refusal("the left pin from passkey: that arrow is pinned already")
+  })
+}
+
+test "an empty list of pins changes nothing" with scenarios {
+  with_tool(() => {
+    expect run_command("", input: sign_in_with([])) == CommandResult { stdout: sign_in_report }
   })
 }
 
