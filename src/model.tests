@@ -2,6 +2,7 @@
 import ./changes { Change }
 import ./geometry { Direction, Rect }
 import ./links { Links, Neighbors }
+import ./obstacles { Obstacle }
 import ./pins { Pins }
 import ./survey { Stranded, Trouble }
 
@@ -232,4 +233,21 @@ pub fn rewired(rects: [Rect], pins: Pins, before: Links) -> Links {
 
     if links.rows == untidy.rows { return links }
   }
+}
+
+// The rows of "Pins in the way".
+pub fn obstacles(rects: [Rect], pins: Pins, links: Links) -> List<Obstacle> {
+  presses = all_presses(links)
+  var found = List<Obstacle>()
+  for (from, direction), pinned in pins {
+    scores = List.filled_by(rects.size, to => {
+      if presses[from][to] is none { score(rects[from], direction, rects[to]) } else { none }
+    })
+
+    lowest = scores.filter_map(known => known).min() else continue
+    unreached = scores.find(lowest) else panic("it's one of them")
+    found.push(Obstacle { from, direction, pinned, unreached })
+  }
+
+  found
 }
