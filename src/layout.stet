@@ -208,6 +208,24 @@ pub fn Layout.parse(source: [u8]) -> Layout {
   Layout.of(file.controls, file.pins)
 }
 
+// How a link to this enabled control, or to none, is written.
+pub fn Layout.name(self, control: Size?) -> Text {
+  if control is some(at) { @enabled[at].id } else { no_link }
+}
+
+pub fn Layout.has_shared_center(self) -> Bool {
+  claim result == not centers_differ(@enabled)
+
+  var centers = Set<(Int, Int)>()
+  for control in @enabled {
+    center = (2 * Int(control.x) + control.width, 2 * Int(control.y) + control.height)
+    if centers.has(center) { return true }
+    centers.add(center)
+  }
+
+  false
+}
+
 pub fn Layout.rects(self) -> List<Rect> {
   claim result.size == @enabled.size
   claim every from, origin in @enabled {

@@ -7,7 +7,7 @@ import json
 import ./layout { BadPin, DuplicateId, Layout, UnclearId, centers_differ }
 import ./links { WrongLink }
 import ./old_focus { BadAnswer }
-import ./report { Report }
+import ./report { Refusal, Report }
 import ./survey
 import ./trips { is_connected }
 
@@ -19,7 +19,7 @@ data Options {
 
 Options is cli.Cli { file as "LAYOUT", from as "--from ID" }
 
-type Failure = bad_input(LogLine) | output_lost(LogLine) | bad_old_module(LogLine)
+type Failure = bad_input(LogLine) | output_lost(LogLine) | bad_old_module(LogLine) | pins_refused
 
 fn pin_fault_text(bad: BadPin) -> LogLine {
   match bad.fault {
@@ -59,15 +59,25 @@ fn bad_answer_text(answer: BadAnswer) -> LogLine {
   }
 }
 
+fn print(text: Str) {
+  io.write_stdout(text) catch e { fail Failure.output_lost("the output is incomplete: {e}") }
+}
+
 fn make_report(layout: Layout) -> Report {
   Report.of(layout) catch e {
-    fail Failure.bad_old_module(match e {
-      BadAnswer(answer) => bad_answer_text(answer)
+    match e {
+      BadAnswer(answer) => fail Failure.bad_old_module(bad_answer_text(answer))
       WrongLink(wrong) => {
         id = layout.enabled[wrong.from].id
-        "the old module's {wrong.direction} link from {id} doesn't lead that way"
+        fail Failure.bad_old_module(
+          "the old module's {wrong.direction} link from {id} doesn't lead that way"
+        )
       }
-    })
+      Refusal(refusal) => {
+        print(refusal.render(layout))
+        fail Failure.pins_refused
+      }
+    }
   }
 }
 
@@ -76,10 +86,7 @@ fn run(options: Options) -> Bool {
   layout = read_layout(options.file)
   start = find_start(layout, options.from)
   report = make_report(layout)
-  io.write_stdout(report.render(start)) catch e {
-    fail Failure.output_lost("the output is incomplete: {e}")
-  }
-
+  print(report.render(start))
   survey.stranded(report.after).is_empty()
 }
 
@@ -101,6 +108,11 @@ fn main() -> u8 {
     }
   }
 
+  // Exit code 5 comes with the table of pins in the way, and no links.
+  claim if result == 5 {
+    any Refusal.render returned text { io.printed() == text.bytes }
+  }
+
   // What's printed is the report on the layout that was read.
   claim before Report.render(report, _) {
     last Layout.parse returned layout and report.layout == layout
@@ -112,6 +124,7 @@ fn main() -> u8 {
       :bad_input(message) => io.report(2, "arrows: {message}")
       :output_lost(message) => io.report(3, "arrows: {message}")
       :bad_old_module(message) => io.report(4, "arrows: {message}")
+      :pins_refused => io.report(5, "arrows: pins refused: a trip is lost or a control is stranded")
     }
   }
 

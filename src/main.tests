@@ -1,5 +1,5 @@
 // These tests run the real main, with the real Rust module, on a simulated machine.
-import server/scenarios { CommandResult, run_command, start_command }
+import server/scenarios { CommandResult, run_command, start_command, write_file }
 import ./geometry { Direction, Rect }
 import ./layout { Control, Pin }
 import ./links { Links, Neighbors }
@@ -157,6 +157,68 @@ test "a bad pin is refused, with its control" with scenarios {
 test "an empty list of pins changes nothing" with scenarios {
   with_tool(() => {
     expect run_command("", input: sign_in_with([])) == CommandResult { stdout: sign_in_report }
+  })
+}
+
+test "pins that leave everything connected change nothing else" with scenarios {
+  with_tool(() => {
+    expect run_command("--from mail2", input: example("inbox.json"))
+      == CommandResult { stdout: example("inbox.txt") }
+  })
+}
+
+test "a pin that agrees with the old link vetoes a change" with scenarios {
+  expect_connected("sign-in-veto")
+}
+
+test "connected links are mended around pins that break them" with scenarios {
+  expect_connected("toolbar")
+}
+
+test "the arrow of a pin that's set aside counts as unpinned" with scenarios {
+  expect_connected("sign-in-set-aside")
+}
+
+test "with a shared center, pins that lose no trip still give exit code 1" with scenarios {
+  with_tool(() => {
+    expect run_command("", input: example("video-pinned.json")) == CommandResult {
+      exit_code: 1,
+      stdout: example("video-pinned.txt"),
+      stderr: "arrows: some controls are still stranded\n",
+    }
+  })
+}
+
+fn pins_refusal(in_the_way: Str) -> CommandResult {
+  stderr = "arrows: pins refused: a trip is lost or a control is stranded\n"
+  CommandResult { exit_code: 5, stdout: in_the_way, stderr }
+}
+
+test "pins that strand a control are refused, with those in the way" with scenarios {
+  with_tool(() => {
+    expect run_command("", input: example("sign-in-refused.json"))
+      == pins_refusal(example("sign-in-refused.txt"))
+  })
+}
+
+test "pins that lose an old trip are refused, even with a shared center" with scenarios {
+  input = example("video-pinned.json").replace(`"to": "video"`, `"to": "play"`)
+  with_tool(() => {
+    expect run_command("", input: input) == pins_refusal("""
+      Pins in the way
+        control  arrow  pinned  unreached
+        share    up     play    video
+
+      """)
+  })
+}
+
+test "a refusal that can't be written gives exit code 3" with scenarios {
+  with_tool(() => {
+    write_file("refused.json", example("sign-in-refused.json"))
+    process = start_command("refused.json")
+    process.close_output()
+    expect process.wait_for_exit(1m) == 3
   })
 }
 

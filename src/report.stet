@@ -3,8 +3,9 @@ import unicode { Align }
 import ./geometry { Direction }
 import ./layout { Layout, centers_differ, no_link }
 import ./links { Links }
+import ./obstacles { Obstacle, loses_a_trip, obstacles }
 import ./old_focus { OldFocus, old_links }
-import ./pins { Pins }
+import ./pins { obeys_pins, same_but_for_pins, with_pins }
 import ./rewire { rewire }
 import ./routes { presses_from }
 import ./survey { Tally, Trouble }
@@ -14,6 +15,7 @@ import ./trips { is_connected, keeps_trips }
 pub type Report {
   pub readonly layout: Layout,
   pub readonly before: Links,
+  pub readonly pinned: Links,  // The old links with the pins in, where the search starts.
   pub readonly after: Links,
 }
   // An arrow leads to an enabled control that lies in that direction.
@@ -26,8 +28,16 @@ pub type Report {
   }
 
   claim keeps_trips(@before, @after)
-  claim if is_connected(@before) { @after == @before }
   claim if centers_differ(@layout.enabled) { is_connected(@after) }
+  claim obeys_pins(@after, @layout.pins)
+
+  // Links that connect everything once the pins are in are left alone.
+  claim obeys_pins(@pinned, @layout.pins) and same_but_for_pins(@before, @pinned, @layout.pins)
+  claim if is_connected(@pinned) { @after == @pinned }
+  claim if @layout.pins.is_empty() and is_connected(@before) { @after == @before }
+
+// No links were found that keep both the pins and the rules.
+pub data Refusal { obstacles: List<Obstacle> }
 
 pub fn Report.of(layout: Layout) -> Report {
   claim if succeeds { result.layout == layout }
@@ -35,15 +45,49 @@ pub fn Report.of(layout: Layout) -> Report {
     last OldFocus.nearest returned rows and result.before.rows == rows
   }
 
+  // Only pins are refused, and only if the outcome breaks a rule.
+  claim if fails Refusal(_) {
+    not layout.pins.is_empty()
+      and last old_links returned before
+      and last rewire returned after
+      and (not keeps_trips(before, after)
+        or (centers_differ(layout.enabled) and not is_connected(after)))
+  }
+
   rects = layout.rects()
   before = old_links(rects)
-  Report { layout, before, after: rewire(rects, Pins(), before) }
+  pinned = with_pins(before, layout.pins)
+  after = rewire(rects, layout.pins, pinned)
+  strands_needlessly = not survey.stranded(after).is_empty() and not layout.has_shared_center()
+  if strands_needlessly or loses_a_trip(before, after) {
+    fail Refusal { obstacles: obstacles(rects, layout.pins, after) }
+  }
+
+  Report { layout, before, pinned, after }
+}
+
+pub fn Refusal.render(self, layout: Layout) -> Text {
+  rows: List<List<Text>> = @obstacles.map(obstacle => [
+    layout.name(obstacle.from),
+    obstacle.direction.name,
+    layout.name(obstacle.pinned),
+    layout.name(obstacle.unreached),
+  ])
+
+  header: List<Text> = ["control", "arrow", "pinned", "unreached"]
+  Section { title: "Pins in the way", header, rows }.text()
 }
 
 // `start` is the control that the table of keypresses counts from. With none, that table is left
 // out.
 pub fn Report.render(self, start: Size?) -> Text {
-  var sections: List<Section> = [@links_section(), @changes_section()]
+  var sections: List<Section> = [@links_section()]
+  if not @layout.pins.is_empty() or not @layout.set_aside.is_empty() {
+    sections.push(@arrows_section("Pinned links", @layout.pins.keys()))
+    sections.push(@set_aside_section())
+  }
+
+  sections.push(@arrows_section("Changed links", @changed_arrows()))
   if start is some(control) { sections.push(@presses_section(control)) }
   sections.push(@trips_section())
   sections.push(@stranded_section("Stranded by the old links", @before))
@@ -74,9 +118,7 @@ fn Section.text(self) -> Text {
   text
 }
 
-fn Report.name(self, control: Size?) -> Text {
-  if control is some(at) { @layout.enabled[at].id } else { no_link }
-}
+fn Report.name(self, control: Size?) -> Text { @layout.name(control) }
 
 // What a reader makes of a cell in the table of links, by looking its id up in the layout.
 spec fn Report.reads_true(self, from: Size, direction: Direction, cell: Text) -> Bool {
@@ -109,21 +151,42 @@ fn Report.links_section(self) -> Section {
   Section { title: "Links", header: ["control", "up", "down", "left", "right"], rows }
 }
 
-fn Report.changes_section(self) -> Section {
-  claim if is_connected(@before) { result.rows.is_empty() }
+// The arrows that the search changed. None of them is pinned.
+fn Report.changed_arrows(self) -> List<(Size, Direction)> {
+  claim if is_connected(@pinned) { result.is_empty() }
+  claim if @layout.pins.is_empty() and is_connected(@before) { result.is_empty() }
 
-  var rows = List<List<Text>>()
+  var arrows = List<(Size, Direction)>()
   for from in 0..@after.count() {
     for direction in Direction.all {
-      was = @before.target(from, direction)
-      now = @after.target(from, direction)
-      if was != now {
-        rows.push([@name(from), direction.name, @name(was), @name(now)])
+      if @after.target(from, direction) != @pinned.target(from, direction) {
+        arrows.push((from, direction))
       }
     }
   }
 
-  Section { title: "Changed links", header: ["control", "arrow", "old", "new"], rows }
+  arrows
+}
+
+fn Report.arrows_section(self, title: Str, arrows: [(Size, Direction)]) -> Section {
+  claim result.rows.size == arrows.size
+
+  rows: List<List<Text>> = arrows.map(((from, direction)) => [
+    @name(from),
+    direction.name,
+    @name(@before.target(from, direction)),
+    @name(@after.target(from, direction)),
+  ])
+
+  Section { title, header: ["control", "arrow", "old", "new"], rows }
+}
+
+fn Report.set_aside_section(self) -> Section {
+  Section {
+    title: "Pins set aside",
+    header: ["control", "arrow", "pinned"],
+    rows: @layout.set_aside.map(pin => [pin.from, pin.arrow.name, pin.to]),
+  }
 }
 
 fn Report.presses_section(self, start: Size) -> Section {
