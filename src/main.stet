@@ -1,4 +1,4 @@
-// arrows [--from ID] [LAYOUT]
+// arrows [--from ID] [--as-pins] [LAYOUT]
 //
 // Reads a layout, rewires its arrow keys and prints a report. README.md lists the exit codes.
 import cli
@@ -15,6 +15,7 @@ import ./trips { is_connected }
 data Options {
   file: cli.FileOrDash?,  // the controls and pins, in JSON (default: standard input)
   from: Text?,            // count keypresses from this control (default: the first enabled one)
+  as_pins: Bool,          // print the pinned and changed links as JSON pins, in place of the report
 }
 
 Options is cli.Cli { file as "LAYOUT", from as "--from ID" }
@@ -81,27 +82,36 @@ fn make_report(layout: Layout) -> Report {
   }
 }
 
+fn output_of(report: Report, start: Size?, as_pins: Bool) -> Text {
+  claim as_pins
+    or any Report.render(rendered, _) returned text { rendered == report and result == text }
+
+  claim not as_pins
+    or any Report.render_as_pins(rendered) returned text { rendered == report and result == text }
+
+  if as_pins { report.render_as_pins() } else { report.render(start) }
+}
+
 // Returns whether the new links connect everything.
 fn run(options: Options) -> Bool {
   layout = read_layout(options.file)
   start = find_start(layout, options.from)
   report = make_report(layout)
-  print(report.render(start))
+  print(output_of(report, start, options.as_pins))
   survey.stranded(report.after).is_empty()
 }
 
 fn main() -> u8 {
   // Exit code 0 promises that the printed links connect everything, unless it follows `--help`.
   claim if result == 0 {
-    cli.read<Options> failed _
-      or any Report.render(report, _) returned text {
-        io.printed() == text.bytes and is_connected(report.after)
-      }
+    cli.read<Options> failed _ or any output_of(report, _, _) returned text {
+      io.printed() == text.bytes and is_connected(report.after)
+    }
   }
 
   // Exit code 1 says that they don't, and that two enabled controls share a center.
   claim if result == 1 {
-    any Report.render(report, _) returned text {
+    any output_of(report, _, _) returned text {
       io.printed() == text.bytes
         and not is_connected(report.after)
         and not centers_differ(report.layout.enabled)
@@ -114,7 +124,7 @@ fn main() -> u8 {
   }
 
   // What's printed is the report on the layout that was read.
-  claim before Report.render(report, _) {
+  claim before output_of(report, _, _) {
     last Layout.parse returned layout and report.layout == layout
   }
 

@@ -213,6 +213,54 @@ test "pins that lose an old trip are refused, even with a shared center" with sc
   })
 }
 
+test "the pins in force are saved, and then the changed links" with scenarios {
+  input = sign_in_with([
+    pin("register", :down, "(none)"),
+    pin("sign-in", :down, "passkey"),
+    pin("password", :down, "sign-in"),
+  ])
+
+  saved = `{"pins":[{"from":"register","arrow":"down","to":"(none)"},`
+    + `{"from":"password","arrow":"down","to":"sign-in"},`
+    + `{"from":"sign-in","arrow":"up","to":"forgot"}]}`
+
+  with_tool(() => {
+    expect run_command("--as-pins", input: input) == CommandResult { stdout: "{saved}\n" }
+  })
+}
+
+test "saving gives the same exit codes and refusals as the report" with scenarios {
+  with_tool(() => {
+    expect run_command("--as-pins", input: example("video.json")) == CommandResult {
+      exit_code: 1,
+      stdout: `{"pins":[]}` + "\n",
+      stderr: "arrows: some controls are still stranded\n",
+    }
+
+    expect run_command("--as-pins", input: example("sign-in-refused.json"))
+      == pins_refusal(example("sign-in-refused.txt"))
+    expect run_command("--as-pins --from passkey sign-in.json")
+      == refusal("--from: no enabled control has the id passkey")
+  })
+}
+
+data Saved is json.Json { pins: List<Pin> }
+
+test "a saved id is the one that was given, however a table would show it" with scenarios {
+  id = each(
+    " a  b ",
+    "a\"\\/b",
+    "a\n\t\u{1b}\u{0}\u{7f}\u{9b}",
+    "e\u{301}\u{200b}\u{202e}\u{2028}",
+    "保存🙂",
+  )
+  with_tool(() => {
+    outcome = run_command("--as-pins", input: sign_in.replace(`"forgot"`, json.quote(id)))
+    expect outcome.exit_code == 0 and outcome.stdout.lines().size == 1
+    expect json.decode_strict<Saved>(outcome.stdout).pins == [pin("password", :down, id)]
+  })
+}
+
 test "a refusal that can't be written gives exit code 3" with scenarios {
   with_tool(() => {
     write_file("refused.json", example("sign-in-refused.json"))

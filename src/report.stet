@@ -1,7 +1,8 @@
 // Rewires a layout, and writes the report that the command prints.
+import json { Json }
 import unicode { Align }
 import ./geometry { Direction }
-import ./layout { Layout, centers_differ, no_link }
+import ./layout { Layout, Pin, centers_differ, no_link }
 import ./links { Links }
 import ./obstacles { Obstacle, loses_a_trip, obstacles }
 import ./old_focus { OldFocus, old_links }
@@ -94,6 +95,19 @@ pub fn Report.render(self, start: Size?) -> Text {
   sections.push(@stranded_section("Stranded by the new links", @after))
   sections.push(Section { title: "Disabled", rows: @layout.disabled.map(control => [control.id]) })
   sections.map(section => section.text()).join("\n")
+}
+
+data PinList is Json { pins: List<Pin> }
+
+// One line of JSON. With those as its pins, the layout gets the same links with nothing changed.
+pub fn Report.render_as_pins(self) -> Text { "{json.encode(PinList { pins: @as_pins() })}\n" }
+
+fn Report.as_pins(self) -> List<Pin> {
+  (@layout.pins.keys() + @changed_arrows()).map(((from, arrow)) => Pin {
+    from: @name(from),
+    arrow,
+    to: @name(@after.target(from, arrow)),
+  })
 }
 
 // A title above an indented table, whose header may be empty.
