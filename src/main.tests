@@ -7,7 +7,7 @@ import ./model
 import ./old_focus { OldFocus }
 import ./reader
 import ./screens {
-  Tile, rects_of, scattered_tiles, separate_rects_of, stacked_rects, with_own_centers,
+  Tile, random_pins, rects_of, scattered_tiles, separate_rects_of, stacked_rects, with_own_centers,
 }
 
 const sign_in: Str = embed "../examples/sign-in.json"
@@ -324,19 +324,23 @@ test "the lowest and the highest score are both accepted" with scenarios {
   })
 }
 
-// Runs the command on these rectangles, of which every `nth` is disabled, and tests all that it
-// prints and its exit code. Returns the old links and the printed ones.
-fn checked_run(rects: [Rect], nth: Int) -> (Links, Links) {
-  controls = List.filled_by(rects.size, at => {
+// Every `nth` is disabled.
+fn controls_of(rects: [Rect], nth: Int) -> List<Control> {
+  List.filled_by(rects.size, at => {
     Rect { x, y, width, height } = rects[at]
     Control { id: "c{rects.size - at}", x, y, width, height, disabled: (at + 1) % nth == 0 }
   })
+}
 
+// Runs the command on these rectangles, of which every `nth` is disabled, and tests all that it
+// prints and its exit code. Returns the old links and the printed ones.
+fn checked_run(rects: [Rect], nth: Int) -> (Links, Links) {
+  controls = controls_of(rects, nth)
   enabled = controls.filter(control => not control.disabled)
   start = enabled.size / 3
   arguments = if start == 0 { "" } else { "--from {enabled[start].id}" }
   outcome = run_command(arguments, input: "\{\"controls\": {json.encode(controls)}}")
-  (before, after) = reader.checked_report(outcome.stdout, controls, start)
+  (before, after) = reader.checked_report(outcome.stdout, controls, [], start)
   expect outcome.exit_code == if model.connects_all(after) { 0 } else { 1 }
   expect outcome.stderr.is_empty() == (outcome.exit_code == 0)
   (before, after)
@@ -373,5 +377,67 @@ test "the report is true of scattered, piled and stacked controls, mended or not
     }
 
     expect mended >= 20 and stranded >= 20  // Otherwise these screens would test very little.
+  })
+}
+
+fn run_pinned(arguments: Str, controls: [Control], pins: Str) -> CommandResult {
+  run_command(arguments, input: "\{\"controls\": {json.encode(copy controls)}, {pins[1..]}")
+}
+
+// Runs the command with random pins, and holds its report or its refusal against the model. Then it
+// saves, and runs with what was saved. Returns the first exit code.
+fn checked_pinned_run(all_rects: [Rect], nth: Int, seed: u64) -> Int {
+  controls = controls_of(all_rects, nth)
+  written = random_pins(all_rects, model.old_links(all_rects), seed).map(((from, arrow), to) => {
+    pin(controls[from].id, arrow, if to is some(at) { controls[at].id } else { "(none)" })
+  })
+
+  enabled = controls.filter(control => not control.disabled)
+  (ids, rects) = (enabled.map(control => "{control.id}"), enabled.map(control => control.rect()))
+  pins = reader.pins_in_force(ids, written)
+  before = model.old_links(rects)
+  after = model.rewired(rects, pins, before)
+  has_own_centers = with_own_centers(rects).size == rects.size
+
+  outcome = run_pinned("", controls, json.encode(Saved { pins: written }))
+  saved = run_pinned("--as-pins", controls, json.encode(Saved { pins: written }))
+  if model.loses_a_trip(before, after) or (has_own_centers and not model.connects_all(after)) {
+    reader.check_refusal(outcome.stdout, ids, rects, pins, after)
+    expect outcome == pins_refusal(outcome.stdout) and saved == outcome
+    return outcome.exit_code
+  }
+
+  expect reader.checked_report(outcome.stdout, controls, written, 0).1.rows == after.rows
+  expect outcome.exit_code == if model.connects_all(after) { 0 } else { 1 }
+  to_save = reader.pins_to_save(outcome.stdout)
+  expect saved == CommandResult { ..outcome, stdout: "{json.encode(Saved { pins: to_save })}\n" }
+
+  if saved.exit_code == 0 {
+    again = run_pinned("", controls, saved.stdout)
+    expect again.exit_code == 0 and again.stdout.contains("\nChanged links: none\n")
+    expect reader.checked_report(again.stdout, controls, to_save, 0).1.rows == after.rows
+  }
+
+  outcome.exit_code
+}
+
+test "any pins are obeyed and can be saved, or else are refused" (tiles: [Tile; 6], seed: u64)
+    with scenarios {
+  with_tool(() => { _ = checked_pinned_run(rects_of(tiles), 5, seed) })
+}
+
+test "so are pins on scattered and stacked controls, with each exit code" with scenarios {
+  set_time_limit(120s)
+  with_tool(() => {
+    var codes = List<Int>()
+    for seed in 0..400 {
+      count = seed % 9
+      for rects in [rects_of(scattered_tiles(u64(seed), count)), stacked_rects(u64(seed), count)] {
+        codes.push(checked_pinned_run(rects, 2 + seed % 7, u64(seed)))
+      }
+    }
+
+    // Otherwise these screens would test very little.
+    for code in [0, 1, 5] { expect codes.count(seen => seen == code) >= 50 }
   })
 }

@@ -1,7 +1,8 @@
 import ./model
 import ./old_focus { old_links }
 import ./pins { with_pins }
-import ./screens { piled_rects, random_pins, rect, sign_in, stacked_rects }
+import ./rewire { rewire }
+import ./screens { piled_rects, random_pins, rect, sign_in, stacked_rects, with_own_centers }
 
 test "only a pin that faces an unreached control is in the way" {
   pins = Pins.of_pairs([((2, :up), 0), ((0, :left), none), ((1, :up), 0), ((0, :down), 2)])
@@ -31,4 +32,18 @@ test "lost trips and the pins in the way are the model's" {
   }
 
   expect lost >= 50 and kept >= 50  // Otherwise these screens would test very little.
+}
+
+test "if controls with their own centers are left stranded, some pin is in the way" {
+  var stranded = 0
+  for seed in 0..3000 {
+    rects = with_own_centers(piled_rects(u64(seed), 2 + seed % 10))
+    before = old_links(rects)
+    pins = random_pins(rects, before, u64(seed))
+    after = rewire(rects, pins, with_pins(before, pins))
+    expect obstacles(rects, pins, after).is_empty() == model.connects_all(after)
+    if not model.connects_all(after) { stranded += 1 }
+  }
+
+  expect stranded >= 300  // Otherwise these screens would test very little.
 }

@@ -1,8 +1,9 @@
 // Reads a printed report as a user would, by its ids, and holds all of it against the model.
 import ./geometry { Direction, Rect }
-import ./layout { Control }
+import ./layout { Control, Pin }
 import ./links { Links, Neighbors }
 import ./model
+import ./pins { Pins }
 
 // A section's title, and then its lines, with one space between their words.
 type Lines = List<Text>
@@ -53,18 +54,68 @@ fn links_section(ids: [Text], links: Links) -> Lines {
   section("Links", "control up down left right", rows)
 }
 
-fn changes_section(ids: [Text], before: Links, after: Links) -> Lines {
+fn changes_section(ids: [Text], pins: Pins, before: Links, after: Links) -> Lines {
   var rows = List<Text>()
   for from, id in ids {
     for direction in Direction.all {
       (was, now) = (before.target(from, direction), after.target(from, direction))
-      if was != now {
+      if was != now and not pins.has((from, direction)) {
         rows.push("{id} {direction.name} {name(ids, was)} {name(ids, now)}")
       }
     }
   }
 
   section("Changed links", "control arrow old new", rows)
+}
+
+fn is_in_force(ids: [Text], pin: Pin) -> Bool {
+  ids.has(pin.from) and (ids.has(pin.to) or pin.to == "(none)")
+}
+
+// The pins in force, where `ids` are those of the enabled controls.
+pub fn pins_in_force(ids: [Text], written: [Pin]) -> Pins {
+  Map.of(written.filter(pin => is_in_force(ids, pin)), pin => {
+    from = target_named(ids, pin.from) else panic("a pin is from a control")
+    ((from, pin.arrow), target_named(ids, pin.to))
+  })
+}
+
+fn pin_sections(ids: [Text], written: [Pin], before: Links) -> List<Lines> {
+  if written.is_empty() { return [] }
+
+  pinned = pins_in_force(ids, written).map(((from, arrow), to) => {
+    "{ids[from]} {arrow.name} {name(ids, before.target(from, arrow))} {name(ids, to)}"
+  })
+
+  set_aside = written
+    .filter(pin => not is_in_force(ids, pin))
+    .map(pin => "{pin.from} {pin.arrow.name} {pin.to}")
+
+  [
+    section("Pinned links", "control arrow old new", pinned),
+    section("Pins set aside", "control arrow pinned", set_aside),
+  ]
+}
+
+// Tests all that's printed when pins are refused, where `outcome` has the links that were found.
+pub fn check_refusal(printed: Str, ids: [Text], rects: [Rect], pins: Pins, outcome: Links) {
+  rows = model.obstacles(rects, pins, outcome).map(found => {
+    "{ids[found.from]} {found.direction.name} {name(ids, found.pinned)} {ids[found.unreached]}"
+  })
+
+  expect not rows.is_empty()
+  expect sections_of(printed)
+    == [section("Pins in the way", "control arrow pinned unreached", rows)]
+}
+
+// The pins that the report's tables of pinned and changed links add up to.
+pub fn pins_to_save(report: Str) -> List<Pin> {
+  tables =
+    sections_of(report).filter(lines => lines[0] == "Pinned links" or lines[0] == "Changed links")
+  tables.flat_map(lines => lines[2..].map(line => {
+    [from, arrow, _, to] = line.words().list() else panic("a row has four cells")
+    Pin { from, arrow: Direction.from_name(arrow) else panic("it's an arrow"), to }
+  }))
 }
 
 fn presses_section(ids: [Text], before: Links, after: Links, start: Size) -> Lines {
@@ -119,7 +170,12 @@ fn stranded_section(title: Str, ids: [Text], links: Links) -> Lines {
 // Tests each line of the report on these controls, whose ids have no spaces. `start` is the
 // position among the enabled ones that it counts from. Returns the old links, and those that were
 // printed.
-pub fn checked_report(report: Str, controls: [Control], start: Size) -> (Links, Links) {
+pub fn checked_report(
+  report: Str,
+  controls: [Control],
+  written: [Pin],
+  start: Size,
+) -> (Links, Links) {
   enabled = controls.filter(control => not control.disabled)
   ids = enabled.map(control => "{control.id}")
   rects = enabled.map(c => Rect { x: c.x, y: c.y, width: c.width, height: c.height })
@@ -128,9 +184,15 @@ pub fn checked_report(report: Str, controls: [Control], start: Size) -> (Links, 
   before = model.old_links(rects)
   after = read_links(printed[0], ids, rects)
   expect not model.loses_a_trip(before, after)
-  if model.connects_all(before) { expect after.rows == before.rows }
 
-  var expected: List<Lines> = [links_section(ids, after), changes_section(ids, before, after)]
+  pins = pins_in_force(ids, written)
+  pinned = model.with_pins(before, pins)
+  for (from, direction), to in pins { expect after.target(from, direction) == to }
+  if model.connects_all(pinned) { expect after.rows == pinned.rows }
+
+  var expected: List<Lines> = [links_section(ids, after)]
+  expected.extend(pin_sections(ids, written, before))
+  expected.push(changes_section(ids, pins, before, after))
   if not ids.is_empty() { expected.push(presses_section(ids, before, after, start)) }
   expected.push(trips_section(before, after))
   expected.push(stranded_section("Stranded by the old links", ids, before))
