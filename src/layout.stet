@@ -62,11 +62,39 @@ pub const no_link = "(none)"
 // A pin as it's written, by ids. `to` may be `no_link`.
 pub data Pin is Json { from: Text, arrow: Direction, to: Text }
 
-// It's from or to a disabled control.
-pub spec fn Pin.is_set_aside(self, controls: [Control]) -> Bool {
-  any control in controls {
-    control.disabled and (control.id == @from or control.id == @to)
+// Whether this is how to write that the arrow leads to `target`.
+pub spec fn Pin.means(
+  self,
+  enabled: [Control],
+  from: Size,
+  direction: Direction,
+  target: Size?,
+) -> Bool {
+  from < enabled.size and enabled[from].id == @from and direction == @arrow and match target {
+    some(to) => to < enabled.size and enabled[to].id == @to
+    none => @to == no_link
   }
+}
+
+spec fn Pin.is_in_force(self, disabled: [Control]) -> Bool {
+  every control in disabled { control.id != @from and control.id != @to }
+}
+
+// `pins` has each written pin that's in force, and none that wasn't written.
+pub spec fn are_as_written(
+  pins: Pins,
+  written: [Pin],
+  enabled: [Control],
+  disabled: [Control],
+) -> Bool {
+  (every pin in written {
+    if pin.is_in_force(disabled) {
+      any (from, direction), to in pins { pin.means(enabled, from, direction, to) }
+    }
+  })
+    and every (from, direction), to in pins {
+      any pin in written { pin.means(enabled, from, direction, to) }
+    }
 }
 
 // The rest of the program names a control by its position in `enabled`, so a link has no way to
@@ -152,12 +180,30 @@ pub data BadPin { pin: Pin, fault: PinFault }
 
 // Returns the pins that are in force, and those that are set aside.
 fn place_pins(written: [Pin], enabled: [Control], disabled: [Control]) -> (Pins, List<Pin>) {
+  claim if succeeds { lie_their_way(result.0, enabled) }
+  claim if succeeds { are_as_written(result.0, written, enabled, disabled) }
+
   var positions = Map<Text, Size>(), disabled_ids = Set<Text>()
-  for at, control in enabled { positions[control.id] = at }
-  for control in disabled { disabled_ids.add(control.id) }
+  for at, control in enabled {
+    invariant every id, position in positions { position < at and enabled[position].id == id }
+
+    positions[control.id] = at
+  }
+
+  for control in disabled {
+    invariant every id in disabled_ids {
+      any other in disabled { other.id == id }
+    }
+
+    disabled_ids.add(control.id)
+  }
 
   var pins = Pins(), set_aside = List<Pin>(), arrows = Set<(Text, Direction)>()
-  for pin in written {
+  for at, pin in written {
+    invariant lie_their_way(pins, enabled)
+    invariant are_as_written(pins, written[..at], enabled, disabled)
+    invariant every (from, direction), _ in pins { arrows.has((enabled[from].id, direction)) }
+
     if not positions.has(pin.from) and not disabled_ids.has(pin.from) {
       fail BadPin { pin, fault: :unknown_id(pin.from) }
     }
@@ -192,6 +238,10 @@ pub fn Layout.of(controls: [Control], written: [Pin]) -> Layout {
       and result.disabled == controls.filter(control => control.disabled)
   }
 
+  claim if succeeds {
+    are_as_written(result.pins, written, result.enabled, result.disabled)
+  }
+
   check_unique(controls)
   check_clear(controls)
   enabled = controls.filter(control => not control.disabled)
@@ -217,7 +267,16 @@ pub fn Layout.has_shared_center(self) -> Bool {
   claim result == not centers_differ(@enabled)
 
   var centers = Set<(Int, Int)>()
-  for control in @enabled {
+  for at, control in @enabled {
+    invariant every earlier in 0..at { centers.has(@enabled[earlier].center()) }
+    invariant every center in centers {
+      any earlier in 0..at { @enabled[earlier].center() == center }
+    }
+
+    invariant every first in 0..at {
+      every second in 0..first { @enabled[first].center() != @enabled[second].center() }
+    }
+
     center = (2 * Int(control.x) + control.width, 2 * Int(control.y) + control.height)
     if centers.has(center) { return true }
     centers.add(center)

@@ -12,6 +12,7 @@ pub fn loses_a_trip(before: Links, after: Links) -> Bool {
   require before.count() == after.count()
   claim result == not keeps_trips(before, after)
 
+  proof trips.each_press_is_a_trip(before)
   for from in 0..before.count() {
     for direction in Direction.all {
       was = before.target(from, direction) else continue
@@ -19,6 +20,8 @@ pub fn loses_a_trip(before: Links, after: Links) -> Bool {
     }
   }
 
+  proof trips.each_press_is_a_trip(after)
+  proof trips.detours_keep_trips(before, after)
   false
 }
 

@@ -2,7 +2,7 @@
 import json { Json }
 import unicode { Align }
 import ./geometry { Direction }
-import ./layout { Layout, Pin, centers_differ, no_link }
+import ./layout { Layout, Pin, are_as_written, centers_differ, no_link }
 import ./links { Links }
 import ./obstacles { Obstacle, loses_a_trip, obstacles }
 import ./old_focus { OldFocus, old_links }
@@ -46,7 +46,9 @@ pub fn Report.of(layout: Layout) -> Report {
     last OldFocus.nearest returned rows and result.before.rows == rows
   }
 
-  // Only pins are refused, and only if the outcome breaks a rule.
+  // Pins that connect everything aren't refused. Only pins are, and only if the outcome breaks a
+  // rule.
+  claim if fails Refusal(_) { last with_pins returned pinned and not is_connected(pinned) }
   claim if fails Refusal(_) {
     not layout.pins.is_empty()
       and last old_links returned before
@@ -103,11 +105,48 @@ data PinList is Json { pins: List<Pin> }
 pub fn Report.render_as_pins(self) -> Text { "{json.encode(PinList { pins: @as_pins() })}\n" }
 
 fn Report.as_pins(self) -> List<Pin> {
+  claim @is_saved_by(result)
+
   (@layout.pins.keys() + @changed_arrows()).map(((from, arrow)) => Pin {
     from: @name(from),
     arrow,
     to: @name(@after.target(from, arrow)),
   })
+}
+
+// Each of these pins gives a new link, and there's one for each arrow that's pinned or has changed.
+spec fn Report.is_saved_by(self, saved: [Pin]) -> Bool {
+  (every pin in saved {
+    any from in 0..@after.count() { @is_link(pin, from, pin.arrow) }
+  })
+    and every from in 0..@after.count() {
+      every key: Direction {
+        if @layout.pins.has((from, key)) or @after.target(from, key) != @before.target(from, key) {
+          any pin in saved { @is_link(pin, from, key) }
+        }
+      }
+    }
+}
+
+spec fn Report.is_link(self, pin: Pin, from: Size, key: Direction) -> Bool {
+  from < @after.count() and pin.means(@layout.enabled, from, key, @after.target(from, key))
+}
+
+// With the same controls and old links, pins that were saved with exit code 0 give the same links
+// again, and the search changes none.
+pub proof fn saved_pins_give_the_same_links(first: Report, saved: [Pin], again: Report) {
+  require first.is_saved_by(saved), is_connected(first.after)
+  require again.layout.enabled == first.layout.enabled, again.before == first.before
+  require are_as_written(again.layout.pins, saved, again.layout.enabled, again.layout.disabled)
+  claim again.after == first.after and again.changed_arrows().is_empty()
+
+  prove every from in 0..first.after.count() {
+    every key: Direction {
+      again.pinned.target(from, key) == first.after.target(from, key)
+    }
+  }
+
+  prove again.pinned == first.after
 }
 
 // A title above an indented table, whose header may be empty.
@@ -167,11 +206,22 @@ fn Report.links_section(self) -> Section {
 
 // The arrows that the search changed. None of them is pinned.
 fn Report.changed_arrows(self) -> List<(Size, Direction)> {
+  claim every (from, key) in result { from < @after.count() and not @layout.pins.has((from, key)) }
+  claim every from in 0..@after.count() {
+    every key: Direction {
+      result.has((from, key)) == (@after.target(from, key) != @pinned.target(from, key))
+    }
+  }
+
   claim if is_connected(@pinned) { result.is_empty() }
   claim if @layout.pins.is_empty() and is_connected(@before) { result.is_empty() }
 
   var arrows = List<(Size, Direction)>()
   for from in 0..@after.count() {
+    invariant every (at, key) in arrows {
+      at < from and @after.target(at, key) != @pinned.target(at, key)
+    }
+
     for direction in Direction.all {
       if @after.target(from, direction) != @pinned.target(from, direction) {
         arrows.push((from, direction))
@@ -184,6 +234,10 @@ fn Report.changed_arrows(self) -> List<(Size, Direction)> {
 
 fn Report.arrows_section(self, title: Str, arrows: [(Size, Direction)]) -> Section {
   claim result.rows.size == arrows.size
+  claim every at, row in result.rows {
+    (from, direction) = arrows[at]
+    row is [id, _, _, new] and id == @layout.enabled[from].id and @reads_true(from, direction, new)
+  }
 
   rows: List<List<Text>> = arrows.map(((from, direction)) => [
     @name(from),
