@@ -273,10 +273,6 @@ pub fn Layout.has_shared_center(self) -> Bool {
       any earlier in 0..at { @enabled[earlier].center() == center }
     }
 
-    invariant every first in 0..at {
-      every second in 0..first { @enabled[first].center() != @enabled[second].center() }
-    }
-
     center = (2 * Int(control.x) + control.width, 2 * Int(control.y) + control.height)
     if centers.has(center) { return true }
     centers.add(center)

@@ -260,7 +260,7 @@ proof fn farthest_reaches(
       every_trip_has_a_return(rects, links, other, to)
       trips.trips_join(links, far, to, other)
       one_arrow_is_free(links, hub, far, direction, second)
-      prove is_safe(links, far, second, to)
+      prove is_safe(links, far, second, to)  // So it would have been pointed there.
     }
   }
 }
