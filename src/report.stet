@@ -46,9 +46,10 @@ pub fn Report.of(layout: Layout) -> Report {
     last OldFocus.nearest returned rows and result.before.rows == rows
   }
 
-  // Pins that connect everything aren't refused. Only pins are, and only if the outcome breaks a
-  // rule.
+  // Pins that connect everything aren't refused.
   claim if fails Refusal(_) { last with_pins returned pinned and not is_connected(pinned) }
+
+  // A refusal takes a pin in force, and an outcome that breaks a rule.
   claim if fails Refusal(_) {
     not layout.pins.is_empty()
       and last old_links returned before
@@ -90,7 +91,7 @@ pub fn Report.render(self, start: Size?) -> Text {
     sections.push(@set_aside_section())
   }
 
-  sections.push(@arrows_section("Changed links", @changed_arrows()))
+  sections.push(@changes_section())
   if start is some(control) { sections.push(@presses_section(control)) }
   sections.push(@trips_section())
   sections.push(@stranded_section("Stranded by the old links", @before))
@@ -138,7 +139,7 @@ pub proof fn saved_pins_give_the_same_links(first: Report, saved: [Pin], again: 
   require first.is_saved_by(saved), is_connected(first.after)
   require again.layout.enabled == first.layout.enabled, again.before == first.before
   require are_as_written(again.layout.pins, saved, again.layout.enabled, again.layout.disabled)
-  claim again.after == first.after and again.changed_arrows().is_empty()
+  claim again.after == first.after and again.changes_section().rows.is_empty()
 
   prove every from in 0..first.after.count() {
     every key: Direction {
@@ -204,6 +205,13 @@ fn Report.links_section(self) -> Section {
   Section { title: "Links", header: ["control", "up", "down", "left", "right"], rows }
 }
 
+fn Report.changes_section(self) -> Section {
+  claim if is_connected(@pinned) { result.rows.is_empty() }
+  claim if @layout.pins.is_empty() and is_connected(@before) { result.rows.is_empty() }
+
+  @arrows_section("Changed links", @changed_arrows())
+}
+
 // The arrows that the search changed. None of them is pinned.
 fn Report.changed_arrows(self) -> List<(Size, Direction)> {
   claim every (from, key) in result { from < @after.count() and not @layout.pins.has((from, key)) }
@@ -212,9 +220,6 @@ fn Report.changed_arrows(self) -> List<(Size, Direction)> {
       result.has((from, key)) == (@after.target(from, key) != @pinned.target(from, key))
     }
   }
-
-  claim if is_connected(@pinned) { result.is_empty() }
-  claim if @layout.pins.is_empty() and is_connected(@before) { result.is_empty() }
 
   var arrows = List<(Size, Direction)>()
   for from in 0..@after.count() {
