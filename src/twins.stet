@@ -5,9 +5,8 @@
 // differ in that a change isn't safe for a twin whose own arrow is needed for the detour. No detour
 // needs a twin that has no way in, so that one's best change is the best for all that aren't on its
 // detour.
-import arrays
 import ./changes { Change, best_change }
-import ./geometry { Direction, Rect }
+import ./geometry { Rect }
 import ./links { Links, Neighbors }
 import ./pins { Pins }
 
@@ -38,7 +37,12 @@ pub fn Twins.offer(edit self, rects: [Rect], pins: Pins, links: Links, from: Siz
 }
 
 fn pinned_arrows(pins: Pins, control: Size) -> [Bool; 4] {
-  arrays.map(Direction.all, direction => pins.has((control, direction)))
+  [
+    pins.has((control, :up)),
+    pins.has((control, :down)),
+    pins.has((control, :left)),
+    pins.has((control, :right)),
+  ]
 }
 
 fn twin_with_no_way_in(rects: [Rect], pins: Pins, links: Links, control: Size) -> Size? {
