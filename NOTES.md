@@ -14,7 +14,8 @@ None.
 6. A keypress count is the fewest presses that make the trip.
 7. If a run on my layout exits with 0, I can get from every enabled control to every other.
 8. Every pin in force leads exactly where I pinned it, in whatever links are printed or saved.
-9. Pins cost me none of rules 1, 2, 3 and 5. If they would, they're refused, and no links are printed.
+9. Pins cost me none of rules 1, 2, 3 and 5. If they would, they're refused, and no links are
+   printed.
 10. If I save with exit code 0 and use that list as my pins, I get the same links, and none under
     "Changed links".
 
@@ -61,9 +62,10 @@ None.
   from those links with the pins put in, and never changes or undoes a pinned arrow.
 - If two enabled controls share a center, pins are only refused for losing an old trip. Otherwise
   stranding gives exit code 1, even where a pin is the cause.
-- "Pins in the way" is never empty. It lists each pin in force that has, in its arrow's direction, an
-  enabled control that its `from` can't reach in the outcome. Its "unreached" is the lowest-scoring
-  of those, or the earliest in the file on a tie. If it can't be written, the exit code is 3.
+- "Pins in the way" is never empty. It lists each pin in force that has, in its arrow's direction,
+  an enabled control that its `from` can't reach in the outcome. Its "unreached" is the
+  lowest-scoring of those, or the earliest in the file on a tie. If it can't be written, the exit
+  code is 3.
 - "Pinned links" and "Pins set aside" are both printed if the layout has any pin, even one that's
   set aside. They and "Pins in the way" follow the order of the pins in the file.
 - `--as-pins` changes no exit code and no refusal, so `--from` is still checked, and refused pins
