@@ -1,7 +1,9 @@
 # Notes
 
 ## Open questions
-None.
+- Should a return link that would lose a trip be left out? `--two-way` was asked to make it "in
+  place of whatever that arrow did", but that arrow can be the only way to some control. Rules 3 and
+  5 come first, so for now it's left out, and the report doesn't say so.
 
 ## Rules that must always hold
 1. An arrow takes me to a control that lies in that direction.
@@ -18,6 +20,8 @@ None.
    printed.
 10. If I save with exit code 0 and use that list as my pins, I get the same links, and none under
     "Changed links".
+11. With `--two-way`, every change that's made without it is still made, and any other arrow that
+    differs is a return link. Without it, no return link is made.
 
 ## Other rules
 - B is *clear* to the right of A if B's center is past A's right edge and A's center is short of B's
@@ -70,3 +74,9 @@ None.
   set aside. They and "Pins in the way" follow the order of the pins in the file.
 - `--as-pins` changes no exit code and no refusal, so `--from` is still checked, and refused pins
   still print their table.
+- If the return links together lose no trip, all are made. Otherwise they're tried one at a time, in
+  the order of their rows, and each is made if it loses none. Those that were passed over are tried
+  again until no more can be made.
+- The first row that wants an arrow is the only one that can have it, even if the arrow leads back
+  to that row's control already, or its return link is left out.
+- `--two-way` changes no exit code and no refusal. Pins are judged before return links are made.
