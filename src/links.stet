@@ -61,6 +61,22 @@ pub fn Links.changed(take self, from: Size, direction: Direction, to: Size?) -> 
   Links { rows }
 }
 
+// The arrows that lead elsewhere in `other`, by control and then up, down, left, right.
+pub fn Links.differences_from(self, other: Links) -> List<(Size, Direction)> {
+  var arrows = List<(Size, Direction)>()
+  for from in 0..@count() {
+    invariant every (at, key) in arrows { at < from and @target(at, key) != other.target(at, key) }
+
+    for direction in Direction.all {
+      if @target(from, direction) != other.target(from, direction) {
+        arrows.push((from, direction))
+      }
+    }
+  }
+
+  arrows
+}
+
 // Every arrow leads to one of `rects`, which lies in that arrow's direction.
 pub spec fn Links.point_true(self, rects: [Rect]) -> Bool {
   @count() == rects.size and every from in 0..@count() {

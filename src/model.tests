@@ -235,6 +235,34 @@ pub fn rewired(rects: [Rect], pins: Pins, before: Links) -> Links {
   }
 }
 
+// The return links that `--two-way` asks for, in order, where `one_way` has the links without it.
+pub fn return_links(pins: Pins, before: Links, one_way: Links) -> List<(Size, Direction, Size)> {
+  var rows = List<(Size, Direction)>()
+  for from in 0..before.count() {
+    for key in unpinned(pins, from) {
+      if one_way.target(from, key) != before.target(from, key) { rows.push((from, key)) }
+    }
+  }
+
+  var wanted = List<(Size, Direction, Size)>()
+  for (control, arrow) in rows {
+    target = one_way.target(control, arrow) else panic("a change has a new target")
+    back: Direction = match arrow {
+      :up => :down
+      :down => :up
+      :left => :right
+      :right => :left
+    }
+
+    is_taken = wanted.any(((from, key, _)) => from == target and key == back)
+    if not (pins.has((target, back)) or rows.has((target, back)) or is_taken) {
+      wanted.push((target, back, control))
+    }
+  }
+
+  wanted
+}
+
 // The rows of "Pins in the way".
 pub fn obstacles(rects: [Rect], pins: Pins, links: Links) -> List<Obstacle> {
   presses = all_presses(links)

@@ -221,20 +221,7 @@ fn Report.changed_arrows(self) -> List<(Size, Direction)> {
     }
   }
 
-  var arrows = List<(Size, Direction)>()
-  for from in 0..@after.count() {
-    invariant every (at, key) in arrows {
-      at < from and @after.target(at, key) != @pinned.target(at, key)
-    }
-
-    for direction in Direction.all {
-      if @after.target(from, direction) != @pinned.target(from, direction) {
-        arrows.push((from, direction))
-      }
-    }
-  }
-
-  arrows
+  @after.differences_from(@pinned)
 }
 
 fn Report.arrows_section(self, title: Str, arrows: [(Size, Direction)]) -> Section {
