@@ -263,6 +263,24 @@ pub fn return_links(pins: Pins, before: Links, one_way: Links) -> List<(Size, Di
   wanted
 }
 
+// The links with `--two-way`. A return link only gives way to rule 3, which is about the old links.
+pub fn two_way(pins: Pins, before: Links, one_way: Links) -> Links {
+  wanted = return_links(pins, before, one_way)
+  var links = one_way
+  for (from, key, to) in wanted { links = links.changed(from, key, to) }
+  if not loses_a_trip(before, links) { return links }
+
+  links = one_way
+  for _ in wanted {
+    for (from, key, to) in wanted {
+      trial = links.changed(from, key, to)
+      if not loses_a_trip(before, trial) { links = trial }
+    }
+  }
+
+  links
+}
+
 // The rows of "Pins in the way".
 pub fn obstacles(rects: [Rect], pins: Pins, links: Links) -> List<Obstacle> {
   presses = all_presses(links)

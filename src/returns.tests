@@ -1,4 +1,3 @@
-import ./geometry { Direction }
 import ./model
 import ./old_focus { old_links }
 import ./pins { with_pins }
@@ -40,8 +39,52 @@ test "the first change gets an arrow, even if that leads back to it already" {
   expect wanted_for(start, [(0, :right, 2), (1, :right, 2)]) == [(2, :left, 0)]
 }
 
-test "return links are the model's" {
-  var found = 0
+// Of the return links that these changes ask for, just those in `made` are made.
+fn expect_made(start: [Link], changes: [Link], made: [Link]) {
+  one_way = linked(start).plus(changes)
+  expect with_return_links(Pins(), linked(start), one_way) == one_way.plus(made)
+}
+
+test "a return link replaces an old link only if that has a detour" {
+  expect_made([(1, :left, 2), (0, :left, 2)], [(0, :right, 1)], [(1, :left, 0)])
+  expect_made([(1, :left, 2)], [(0, :right, 1)], [])
+}
+
+test "one that's left out doesn't hold up the rest, or pass its arrow on" {
+  expect_made([(1, :left, 2)], [(0, :right, 1), (3, :down, 4)], [(4, :up, 3)])
+  expect_made([(1, :left, 2), (3, :up, 2)], [(0, :right, 1), (3, :right, 1)], [])
+}
+
+test "of two that can't both be made, the earlier change's is" {
+  // 1 and 2 lead to each other, and theirs are the only ways to 4.
+  start: List<Link> = [(1, :down, 2), (2, :up, 1), (1, :left, 4), (2, :left, 4)]
+  expect_made(start, [(0, :right, 2), (3, :right, 1)], [(2, :left, 0)])
+}
+
+test "one that was passed over is made once a later one gives it a detour" {
+  // The detour from 1 to 2 goes by 4 and 3. Nothing makes up for 6's link to 7.
+  start: List<Link> = [(1, :left, 2), (1, :down, 4), (3, :up, 2), (6, :left, 7)]
+  changes: List<Link> = [(0, :right, 1), (3, :right, 4), (5, :right, 6)]
+  expect_made(start, changes, [(1, :left, 0), (4, :left, 3)])
+}
+
+test "two that each need the other are both made" {
+  // 1 and 2 lead to each other. Their return links swap the ways to 4 and 5.
+  start: List<Link> = [
+    (1, :down, 2),
+    (2, :up, 1),
+    (1, :left, 4),
+    (2, :left, 5),
+    (0, :up, 5),
+    (3, :up, 4),
+  ]
+  expect_made(start, [(0, :right, 1)], [])
+  expect_made(start, [(3, :right, 2)], [])
+  expect_made(start, [(0, :right, 1), (3, :right, 2)], [(1, :left, 0), (2, :left, 3)])
+}
+
+test "return links are the model's, and so are those that are made" {
+  var found = 0, left_out = 0
   for seed in 0..800 {
     for rects in [piled_rects(u64(seed), seed % 11), stacked_rects(u64(seed), seed % 11)] {
       before = old_links(rects)
@@ -51,8 +94,14 @@ test "return links are the model's" {
       wanted = model.return_links(pins, before, one_way)
       expect listed(return_links(pins, start, one_way)) == wanted
       if wanted.size > 1 { found += 1 }
+
+      links = with_return_links(pins, start, one_way)
+      expect not model.loses_a_trip(one_way, links)
+      if model.loses_a_trip(before, one_way) { continue }  // These pins would be refused.
+      expect links == model.two_way(pins, before, one_way)
+      if links != one_way.plus(wanted) { left_out += 1 }
     }
   }
 
-  expect found >= 200  // Otherwise these screens would test very little.
+  expect found >= 200 and left_out >= 50  // Otherwise these screens would test very little.
 }
