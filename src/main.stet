@@ -1,4 +1,4 @@
-// arrows [--from ID] [--as-pins] [LAYOUT]
+// arrows [--from ID] [--two-way] [--as-pins] [LAYOUT]
 //
 // Reads a layout, rewires its arrow keys and prints a report. README.md lists the exit codes.
 import cli
@@ -15,6 +15,7 @@ import ./trips { is_connected }
 data Options {
   file: cli.FileOrDash?,  // the controls and pins, in JSON (default: standard input)
   from: Text?,            // count keypresses from this control (default: the first enabled one)
+  two_way: Bool,          // let the opposite arrow go back along a changed link, if no trip is lost
   as_pins: Bool,          // print the pinned and changed links as JSON pins, in place of the report
 }
 
@@ -64,8 +65,8 @@ fn print(text: Str) {
   io.write_stdout(text) catch e { fail Failure.output_lost("the output is incomplete: {e}") }
 }
 
-fn make_report(layout: Layout) -> Report {
-  Report.of(layout) catch e {
+fn make_report(layout: Layout, two_way: Bool) -> Report {
+  Report.of(layout, two_way) catch e {
     match e {
       BadAnswer(answer) => fail Failure.bad_old_module(bad_answer_text(answer))
       WrongLink(wrong) => {
@@ -96,7 +97,7 @@ fn output_of(report: Report, start: Size?, as_pins: Bool) -> Text {
 fn run(options: Options) -> Bool {
   layout = read_layout(options.file)
   start = find_start(layout, options.from)
-  report = make_report(layout)
+  report = make_report(layout, options.two_way)
   print(output_of(report, start, options.as_pins))
   survey.stranded(report.after).is_empty()
 }

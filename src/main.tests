@@ -261,6 +261,59 @@ test "a saved id is the one that was given, however a table would show it" with 
   })
 }
 
+// With `--two-way`, examples/two-way-NAME.json gives exit code 0 and examples/two-way-NAME.txt.
+fn expect_two_way(name: Str, options: Str = "") {
+  with_tool(() => {
+    expect run_command("--two-way {options}", input: example("two-way-{name}.json"))
+      == CommandResult { stdout: example("two-way-{name}.txt") }
+  })
+}
+
+test "with --two-way, Left from the clear button goes back, and that's saved too" with scenarios {
+  saved = `{"pins":[{"from":"search","arrow":"right","to":"clear"},`
+    + `{"from":"clear","arrow":"left","to":"search"}]}`
+
+  with_tool(() => {
+    expect run_command("--help").stdout.contains("  --two-way  let the opposite arrow go back")
+    expect run_command("--two-way", input: example("search.json"))
+      == CommandResult { stdout: example("two-way-search.txt") }
+    expect run_command("--two-way --as-pins", input: example("search.json"))
+      == CommandResult { stdout: "{saved}\n" }
+  })
+}
+
+test "a return link replaces an old link, and keypresses count it" with scenarios {
+  expect_two_way("cards", "--from star2")
+}
+
+test "a pin in force blocks a return link and gets none, and one that's set aside doesn't block"
+    with scenarios {
+  expect_two_way(each("veto", "pinned", "set-aside"))
+}
+
+test "a changed arrow is left alone, and the first row gets one that several want" with scenarios {
+  expect_two_way(each("form", "pile"))
+}
+
+test "a return link that would strand a control is left out, and the other is made" with scenarios {
+  // Down from the title is the only way to the note, so it can't lead back to the photo.
+  expect_two_way("left-out")
+}
+
+test "a return link is made if another makes up for the link that it replaces" with scenarios {
+  // Right from the tag was the only way to the clear button, until Right from the field led there.
+  expect_two_way("tag")
+}
+
+test "pins are refused with the same table under --two-way" with scenarios {
+  with_tool(() => {
+    expect run_command(
+      each("--two-way", "--two-way --as-pins"),
+      input: example("sign-in-refused.json"),
+    ) == pins_refusal(example("sign-in-refused.txt"))
+  })
+}
+
 test "a refusal that can't be written gives exit code 3" with scenarios {
   with_tool(() => {
     write_file("refused.json", example("sign-in-refused.json"))

@@ -7,6 +7,7 @@ import ./links { Links }
 import ./obstacles { Obstacle, loses_a_trip, obstacles }
 import ./old_focus { OldFocus, old_links }
 import ./pins { obeys_pins, same_but_for_pins, with_pins }
+import ./returns { with_return_links }
 import ./rewire { rewire }
 import ./routes { presses_from }
 import ./survey { Tally, Trouble }
@@ -40,7 +41,7 @@ pub type Report {
 // No links were found that keep both the pins and the rules.
 pub data Refusal { obstacles: List<Obstacle> }
 
-pub fn Report.of(layout: Layout) -> Report {
+pub fn Report.of(layout: Layout, two_way: Bool) -> Report {
   claim if succeeds { result.layout == layout }
   claim if succeeds {
     last OldFocus.nearest returned rows and result.before.rows == rows
@@ -61,12 +62,13 @@ pub fn Report.of(layout: Layout) -> Report {
   rects = layout.rects()
   before = old_links(rects)
   pinned = with_pins(before, layout.pins)
-  after = rewire(rects, layout.pins, pinned)
-  strands_needlessly = not survey.stranded(after).is_empty() and not layout.has_shared_center()
-  if strands_needlessly or loses_a_trip(before, after) {
-    fail Refusal { obstacles: obstacles(rects, layout.pins, after) }
+  one_way = rewire(rects, layout.pins, pinned)
+  strands_needlessly = not survey.stranded(one_way).is_empty() and not layout.has_shared_center()
+  if strands_needlessly or loses_a_trip(before, one_way) {
+    fail Refusal { obstacles: obstacles(rects, layout.pins, one_way) }
   }
 
+  after = if two_way { with_return_links(layout.pins, pinned, one_way) } else { one_way }
   Report { layout, before, pinned, after }
 }
 
@@ -212,7 +214,7 @@ fn Report.changes_section(self) -> Section {
   @arrows_section("Changed links", @changed_arrows())
 }
 
-// The arrows that the search changed. None of them is pinned.
+// The arrows that the search or a return link changed. None of them is pinned.
 fn Report.changed_arrows(self) -> List<(Size, Direction)> {
   claim every (from, key) in result { from < @after.count() and not @layout.pins.has((from, key)) }
   claim every from in 0..@after.count() {

@@ -1,0 +1,38 @@
+Links
+  control  up      down    left    right
+  search   (none)  (none)  (none)  clear
+  clear    (none)  (none)  search  go
+  go       (none)  (none)  search  (none)
+
+Pinned links: none
+
+Pins set aside
+  control  arrow  pinned
+  clear    left   back
+
+Changed links
+  control  arrow  old     new
+  search   right  go      clear
+  clear    left   (none)  search
+
+Keypresses
+  from search to    old  new
+  search              0    0
+  clear           never    1
+  go                  1    2
+
+Trips between any two controls
+                    old   new
+  possible, of 6      4     6
+  mean keypresses  1.25  1.33
+  most keypresses     2     2
+  made shorter              1
+  made longer               1
+
+Stranded by the old links
+  clear  no way in
+
+Stranded by the new links: none
+
+Disabled
+  back
