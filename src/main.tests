@@ -7,7 +7,8 @@ import ./model
 import ./old_focus { OldFocus }
 import ./reader
 import ./screens {
-  Tile, random_pins, rects_of, scattered_tiles, separate_rects_of, stacked_rects, with_own_centers,
+  Tile, piled_rects, random_pins, rects_of, scattered_tiles, separate_rects_of, stacked_rects,
+  with_own_centers,
 }
 
 const sign_in: Str = embed "../examples/sign-in.json"
@@ -437,29 +438,36 @@ fn run_pinned(arguments: Str, controls: [Control], pins: Str) -> CommandResult {
   run_command(arguments, input: "\{\"controls\": {json.encode(copy controls)}, {pins[1..]}")
 }
 
-// Runs the command with random pins, and holds its report or its refusal against the model. Then it
-// saves, and runs with what was saved. Returns the first exit code.
-fn checked_pinned_run(all_rects: [Rect], nth: Int, seed: u64) -> Int {
+fn checked_pinned_run(all_rects: [Rect], nth: Int, seed: u64, two_way: Bool = false) -> Int {
   controls = controls_of(all_rects, nth)
   written = random_pins(all_rects, model.old_links(all_rects), seed).map(((from, arrow), to) => {
     pin(controls[from].id, arrow, if to is some(at) { controls[at].id } else { "(none)" })
   })
 
+  checked_saved_run(controls, written, two_way)
+}
+
+// Runs the command, and holds its report or its refusal against the model. Then it saves, and runs
+// with what was saved. Returns the first exit code.
+fn checked_saved_run(controls: [Control], written: [Pin], two_way: Bool) -> Int {
   enabled = controls.filter(control => not control.disabled)
   (ids, rects) = (enabled.map(control => "{control.id}"), enabled.map(control => control.rect()))
   pins = reader.pins_in_force(ids, written)
   before = model.old_links(rects)
-  after = model.rewired(rects, pins, before)
+  one_way = model.rewired(rects, pins, before)
   has_own_centers = with_own_centers(rects).size == rects.size
 
-  outcome = run_pinned("", controls, json.encode(Saved { pins: written }))
-  saved = run_pinned("--as-pins", controls, json.encode(Saved { pins: written }))
-  if model.loses_a_trip(before, after) or (has_own_centers and not model.connects_all(after)) {
-    reader.check_refusal(outcome.stdout, ids, rects, pins, after)
+  option = if two_way { "--two-way" } else { "" }
+  outcome = run_pinned(option, controls, json.encode(Saved { pins: written }))
+  saved = run_pinned("--as-pins {option}", controls, json.encode(Saved { pins: written }))
+  if model.loses_a_trip(before, one_way) or (has_own_centers and not model.connects_all(one_way)) {
+    reader.check_refusal(outcome.stdout, ids, rects, pins, one_way)
     expect outcome == pins_refusal(outcome.stdout) and saved == outcome
     return outcome.exit_code
   }
 
+  after = if two_way { model.two_way(pins, before, one_way) } else { one_way }
+  expect model.stranded(after) == model.stranded(one_way)
   expect reader.checked_report(outcome.stdout, controls, written, 0).1.rows == after.rows
   expect outcome.exit_code == if model.connects_all(after) { 0 } else { 1 }
   to_save = reader.pins_to_save(outcome.stdout)
@@ -467,6 +475,7 @@ fn checked_pinned_run(all_rects: [Rect], nth: Int, seed: u64) -> Int {
 
   if saved.exit_code == 0 {
     again = run_pinned("", controls, saved.stdout)
+    if two_way { expect run_pinned(option, controls, saved.stdout) == again }
     expect again.exit_code == 0 and again.stdout.contains("\nChanged links: none\n")
     expect reader.checked_report(again.stdout, controls, to_save, 0).1.rows == after.rows
   }
@@ -487,6 +496,31 @@ test "so are pins on scattered and stacked controls, with each exit code" with s
       count = seed % 9
       for rects in [rects_of(scattered_tiles(u64(seed), count)), stacked_rects(u64(seed), count)] {
         codes.push(checked_pinned_run(rects, 2 + seed % 7, u64(seed)))
+      }
+    }
+
+    // Otherwise these screens would test very little.
+    for code in [0, 1, 5] { expect codes.count(seen => seen == code) >= 50 }
+  })
+}
+
+test "with --two-way, any layout gets the model's links" (tiles: [Tile; 6], seed: u64)
+    with scenarios {
+  with_tool(() => {
+    _ = checked_saved_run(controls_of(rects_of(tiles), 5), [], two_way: true)
+    _ = checked_pinned_run(rects_of(tiles), 5, seed, two_way: true)
+  })
+}
+
+test "so do piled and stacked controls, pinned or not, with each exit code" with scenarios {
+  set_time_limit(120s)
+  with_tool(() => {
+    var codes = List<Int>()
+    for seed in 0..250 {
+      (count, nth) = (seed % 9, 4 + seed % 7)
+      for rects in [piled_rects(u64(seed), count), stacked_rects(u64(seed), count)] {
+        codes.push(checked_saved_run(controls_of(rects, nth), [], two_way: true))
+        codes.push(checked_pinned_run(rects, nth, u64(seed), two_way: true))
       }
     }
 
