@@ -11,16 +11,21 @@ to_layout() {
     END { print "]}" }'
 }
 
+# Usage: expect_exit CODE LAYOUT [OPTION]
 # Each of these screens should take a few seconds at most.
 expect_exit() {
   code=0
-  timeout 30 "$PROGRAM" "$2" > out 2> err || code=$?
+  timeout 30 "$PROGRAM" ${3-} "$2" > out 2> err || code=$?
   [ "$code" != 124 ] || { echo "$2: still running after 30 s"; exit 1; }
   [ "$code" = "$1" ] || { echo "$2: expected exit code $1, but got $code: $(cat err)"; exit 1; }
 }
 
 expect_line() {
   grep -qxE -- "$1" out || { echo "expected the line '$1' in: $(tail -20 out)"; exit 1; }
+}
+
+changed_links() {
+  sed -n '/^Changed links/,/^$/p' out | awk 'NR > 2 && NF { print $1, $2, $3, $4 }'
 }
 
 still_stranded() {
@@ -79,7 +84,7 @@ awk 'BEGIN {
 }' | to_layout > forms.json
 expect_exit 0 forms.json
 expect_line 'Stranded by the new links: none'
-sed -n '/^Changed links/,/^$/p' out | awk 'NR > 2 && NF { print $1, $2, $3, $4 }' > changes
+changed_links > changes
 awk 'BEGIN { for (i = 0; i < 400; i++) print "field" i, "down", "button" i, "link" i }' | diff - changes
 
 # Each of 750 cards holds a close button, and a picture that holds a zoom button.
@@ -95,6 +100,32 @@ awk 'BEGIN {
 }' | to_layout > cards.json
 expect_exit 0 cards.json
 expect_line 'Stranded by the new links: none'
+
+# Usage: expect_two_way COLUMNS FIRST SECOND ADDED
+# Each of 1,000 cards holds two controls, given as "X Y WIDTH HEIGHT". --two-way strands none, keeps
+# every change, and makes ADDED more.
+expect_two_way() {
+  awk -v columns="$1" -v first="$2" -v second="$3" '
+    function place(id, rect,  r) {
+      split(rect, r)
+      print id i, i % columns * 220 + r[1], int(i / columns) * 170 + r[2], r[3], r[4]
+    }
+    BEGIN {
+      for (i = 0; i < 1000; i++) {
+        place("card", "0 0 200 150"); place("first", first); place("second", second)
+      }
+    }' | to_layout > two-way.json
+  expect_exit 0 two-way.json
+  changed_links > one-way
+  expect_exit 0 two-way.json --two-way
+  changed_links | grep -xFf one-way | diff one-way -
+  added=$(changed_links | grep -cvxFf one-way)
+  [ "$added" -eq "$4" ] || { echo "--two-way made $added more changes, not $4"; exit 1; }
+}
+
+# On the first screen, each change gets its return link. On the second, some would lose a trip.
+expect_two_way 5 "15 65 180 20" "77 43 24 24" 1000
+expect_two_way 2 "6 46 150 100" "15 39 180 20" 499
 
 # No arrow can lead from one of these to another.
 awk 'BEGIN { for (i = 0; i < 500; i++) print "layer" i, 0, 0, 20, 20 }' | to_layout > stack.json
