@@ -63,6 +63,18 @@ pub fn Links.changed(take self, from: Size, direction: Direction, to: Size?) -> 
 
 // The arrows that lead elsewhere in `other`, by control and then up, down, left, right.
 pub fn Links.differences_from(self, other: Links) -> List<(Size, Direction)> {
+  require other.count() == @count()
+  claim every (from, _) in result { from < @count() }
+  claim every from in 0..@count() {
+    every key: Direction {
+      result.has((from, key)) == (@target(from, key) != other.target(from, key))
+    }
+  }
+
+  claim every later in 0..result.size {
+    every earlier in 0..later { result[earlier].0 <= result[later].0 }
+  }
+
   var arrows = List<(Size, Direction)>()
   for from in 0..@count() {
     invariant every (at, key) in arrows { at < from and @target(at, key) != other.target(at, key) }

@@ -7,7 +7,7 @@ import ./links { Links }
 import ./obstacles { Obstacle, loses_a_trip, obstacles }
 import ./old_focus { OldFocus, old_links }
 import ./pins { obeys_pins, same_but_for_pins, with_pins }
-import ./returns { with_return_links }
+import ./returns { lacks_no_harmless_link, only_adds_return_links, with_return_links }
 import ./rewire { rewire }
 import ./routes { presses_from }
 import ./survey { Tally, Trouble }
@@ -59,6 +59,18 @@ pub fn Report.of(layout: Layout, two_way: Bool) -> Report {
         or (centers_differ(layout.enabled) and not is_connected(after)))
   }
 
+  // Only `two_way` adds to the search's links. It adds just return links, and they lose no trip.
+  claim if succeeds {
+    last rewire returned one_way
+      and if two_way {
+        only_adds_return_links(layout.pins, result.pinned, one_way, result.after)
+          and lacks_no_harmless_link(layout.pins, result.pinned, one_way, result.after)
+          and keeps_trips(one_way, result.after)
+      } else {
+        result.after == one_way
+      }
+  }
+
   rects = layout.rects()
   before = old_links(rects)
   pinned = with_pins(before, layout.pins)
@@ -68,7 +80,10 @@ pub fn Report.of(layout: Layout, two_way: Bool) -> Report {
     fail Refusal { obstacles: obstacles(rects, layout.pins, one_way) }
   }
 
-  after = if two_way { with_return_links(layout.pins, pinned, one_way) } else { one_way }
+  if not two_way { return Report { layout, before, pinned, after: one_way } }
+
+  after = with_return_links(layout.pins, pinned, one_way)
+  proof returns.return_links_point_true(rects, layout.pins, pinned, one_way, after)
   Report { layout, before, pinned, after }
 }
 

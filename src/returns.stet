@@ -1,15 +1,104 @@
 // Return links, which let the opposite arrow go back along a changed link.
 //
 // `start` has the old links with the pins in, and `one_way` has what the search made of them.
-import ./geometry { Direction }
+import ./geometry { Direction, Rect, lies_toward }
 import ./links { Links }
 import ./obstacles { loses_a_trip }
-import ./pins { Pins, with_pins }
+import ./pins { Pins, obeys_pins, with_pins }
 import ./routes { reached_from }
+import ./trips { keeps_trips }
+
+// The search changed this arrow, and it now leads to `to`.
+spec fn is_changed_to(start: Links, one_way: Links, from: Size, key: Direction, to: Size) -> Bool {
+  from < one_way.count()
+    and from < start.count()
+    and one_way.target(from, key) == to
+    and start.target(from, key) != to
+}
+
+// This arrow is neither pinned nor changed, and `to` is the first control whose opposite arrow was
+// changed to lead here.
+spec fn is_return_link(
+  pins: Pins,
+  start: Links,
+  one_way: Links,
+  from: Size,
+  key: Direction,
+  to: Size,
+) -> Bool {
+  from < one_way.count()
+    and from < start.count()
+    and not pins.has((from, key))
+    and one_way.target(from, key) == start.target(from, key)
+    and is_changed_to(start, one_way, to, key.opposite, from)
+    and every earlier in 0..to {
+      not is_changed_to(start, one_way, earlier, key.opposite, from)
+    }
+}
+
+// Any arrow that differs from `one_way` is a return link, so every pin and every change stays.
+pub spec fn only_adds_return_links(pins: Pins, start: Links, one_way: Links, links: Links) -> Bool {
+  links.count() == one_way.count() and every from in 0..links.count() {
+    every key: Direction {
+      links.target(from, key) == one_way.target(from, key)
+        or (links.target(from, key) is some(to)
+          and is_return_link(pins, start, one_way, from, key, to))
+    }
+  }
+}
+
+// Each return link is made, unless adding it would lose a trip.
+pub spec fn lacks_no_harmless_link(pins: Pins, start: Links, one_way: Links, links: Links) -> Bool {
+  every from in 0..links.count() {
+    every key: Direction {
+      every to in 0..links.count() {
+        if is_return_link(pins, start, one_way, from, key, to) {
+          is_made_or_harmful(links, from, key, to)
+        }
+      }
+    }
+  }
+}
+
+spec fn is_made_or_harmful(links: Links, from: Size, key: Direction, to: Size) -> Bool {
+  from < links.count()
+    and to < links.count()
+    and (links.target(from, key) == to or not keeps_trips(links, links.changed(from, key, to)))
+}
+
+// If B lies to the right of A, then A lies to the left of B, so a return link points true.
+pub proof fn return_links_point_true(
+  rects: [Rect],
+  pins: Pins,
+  start: Links,
+  one_way: Links,
+  links: Links,
+) {
+  require one_way.point_true(rects), only_adds_return_links(pins, start, one_way, links)
+  claim links.point_true(rects)
+
+  prove every from in rects {
+    every key: Direction {
+      every to in rects {
+        lies_toward(from, key, to) == lies_toward(to, key.opposite, from)
+      }
+    }
+  }
+}
 
 // A return link replaces an old link, which may be the only way to some control. So not all of them
 // can always be made.
 pub fn with_return_links(pins: Pins, start: Links, one_way: Links) -> Links {
+  require start.count() == one_way.count()
+  claim keeps_trips(one_way, result)
+  claim if one_way == start { result == start }
+  claim only_adds_return_links(pins, start, one_way, result)
+  claim lacks_no_harmless_link(pins, start, one_way, result)
+
+  // None is left out unless making them all would lose a trip.
+  claim last return_links returned all_wanted
+    and (obeys_pins(result, all_wanted) or not keeps_trips(one_way, with_pins(one_way, all_wanted)))
+
   wanted = return_links(pins, start, one_way)
 
   // Two that would each lose a trip alone can make up for each other.
@@ -21,6 +110,11 @@ pub fn with_return_links(pins: Pins, start: Links, one_way: Links) -> Links {
   loop {
     var has_added = false
     for (from, direction), to in wanted {
+      invariant keeps_trips(one_way, links) and only_adds_return_links(pins, start, one_way, links)
+      invariant has_added or every (at, key), target in wanted {
+        _rest.has((at, key)) or (target is some(back) and is_made_or_harmful(links, at, key, back))
+      }
+
       links = with_harmless_link(links, from, direction, to) else continue
       has_added = true
     }
@@ -31,17 +125,55 @@ pub fn with_return_links(pins: Pins, start: Links, one_way: Links) -> Links {
 
 // The links with this arrow leading to `to`, or none if it does already or that would lose a trip.
 fn with_harmless_link(links: Links, from: Size, direction: Direction, to: Size?) -> Links? {
+  claim if result is some(trial) {
+    keeps_trips(links, trial) and trial == links.changed(from, direction, to)
+  }
+
+  claim if result is none and to is some(control) {
+    is_made_or_harmful(links, from, direction, control)
+  }
+
   former = links.target(from, direction)
   if former == to { return none }
 
   trial = (copy links).changed(from, direction, to)
+  proof trips.each_press_is_a_trip(links)
+  proof trips.detour_keeps_trips(links, trial, from, direction)
   if reached_from(trial, from)[former else from] { trial } else { none }
 }
 
 // Where each return link would lead, in the order of the changes that ask for them.
 fn return_links(pins: Pins, start: Links, one_way: Links) -> Pins {
+  require start.count() == one_way.count()
+  claim every (from, key), target in result {
+    target is some(to) and is_return_link(pins, start, one_way, from, key, to)
+  }
+
+  claim every from in 0..one_way.count() {
+    every key: Direction {
+      every to in 0..one_way.count() {
+        if is_return_link(pins, start, one_way, from, key, to) {
+          result.has((from, key)) and result[(from, key)] == to
+        }
+      }
+    }
+  }
+
   var wanted = Pins()
-  for (from, direction) in one_way.differences_from(start) {
+  changes = one_way.differences_from(start)
+  for done, (from, direction) in changes {
+    invariant every (at, key), target in wanted {
+      target is some(control) and is_return_link(pins, start, one_way, at, key, control)
+    }
+
+    invariant every (control, key) in changes[..done] {
+      if one_way.target(control, key) is some(at) {
+        pins.has((at, key.opposite))
+          or one_way.target(at, key.opposite) != start.target(at, key.opposite)
+          or wanted.has((at, key.opposite))
+      }
+    }
+
     to = one_way.target(from, direction) else continue
     back = direction.opposite
     is_changed = one_way.target(to, back) != start.target(to, back)
