@@ -57,3 +57,68 @@ README.md or NOTES.md names each of these gaps, so they aren't counted as bugs.
 - Ids with control characters, quotes, emoji, Hebrew or 100,000 letters; the 32-bit limits; repeated
   keys; JSON that's empty, cut short, doubled or deeply nested; a link, a pipe and a folder as
   input; a full disk; odd values of `--from`; and piping the program into itself.
+
+## 2027-01-09, a second review, at 6752f25
+One new bug, which is small and rare. I saw no wrong link and no panic. The code is as it was for
+the review above, so that one's bug and questions are still open.
+
+### Bug: `--two-way` can change the exit code
+**Input.** Run this layout with and without `--two-way`. `b` and `e` share a center.
+
+    {"controls": [
+      {"id": "a", "x": 120, "y": 120, "width": 20, "height": 20},
+      {"id": "b", "x": 0, "y": 0, "width": 340, "height": 320},
+      {"id": "c", "x": 120, "y": 80, "width": 20, "height": 20},
+      {"id": "d", "x": 120, "y": 60, "width": 60, "height": 60},
+      {"id": "e", "x": 120, "y": 120, "width": 100, "height": 80},
+      {"id": "f", "x": 140, "y": 100, "width": 20, "height": 40}],
+     "pins": [
+      {"from": "c", "arrow": "down", "to": "(none)"},
+      {"from": "d", "arrow": "down", "to": "a"},
+      {"from": "e", "arrow": "up", "to": "(none)"}]}
+
+**Right answer.** The same exit code both times. NOTES.md says that "`--two-way` changes no exit
+code", and so does README.md, under "Going back".
+
+**What it did.** Without the option it exits with 1, and `e` has "no way in". With it, Right from
+`a` leads to `e`, none is stranded, and it exits with 0. `--as-pins` gives the same two codes. Each
+code is true of its own links, and TICKET.md only asks for the same refusals, so the owner may
+prefer the behavior to the rule. It took a directed search to find, and every case that I found had
+at least three pins.
+
+### For the owner to decide
+README.md or NOTES.md names each of these gaps, so they aren't counted as bugs.
+
+5. **May a trip of one keypress become one of 175?** Take a row of 60 cards, 220 apart, with no
+   pins. Each has `card` (0, 0, 200, 150), `photo` (10, 10, 180, 100) and `more` (174, 65, 20, 20).
+   With `--from photo0`, `photo1` goes from 1 press to 175, since the only way to it is out to the
+   far end of the row and back. With 1,000 cards it's 2,995. The exit code is 0, and `--two-way`
+   doesn't help. Pin Down from each photo to its card, and Up and Right from each card to its photo
+   and its `more`. Then that trip stays at 1, and the mean for 60 cards is 21 in place of 56.
+6. **Should saving drop the pins that are set aside, without a word?** `--as-pins` on
+   examples/sign-in-set-aside.json exits with 0 and no warning, and its list has neither of the
+   file's two pins. Someone who uses that list as their pins, as README.md says to, loses every pin
+   from or to a control that was disabled at the time.
+7. **Should a refusal single out the pin that's at fault?** Take a list of 100, at (0, 0, 100, 30)
+   and every 40 below. Pin Down from each to the next, but from the 99th to nothing. "Pins in the
+   way" lists all 99 pins, with the bad one last, though the other 98 only repeat the old links.
+8. **Question 4 applies without pins too.** Take `a` (20, 20, 40, 20), `b` (0, 0, 80, 60),
+   `c` (0, 80, 20, 60), `d` (10, 10, 60, 40) and `e` (20, 20, 60, 60). `d` is stranded, with exit
+   code 1. Pin Down from `a` to `e`, and it exits with 0.
+
+### What I tried
+- 15,000 layouts of 12 to 45 controls, with stacks, shared centers and pins, against my own model of
+  README.md's "How it chooses", which has no shortcuts. Every link and exit code agreed. The 2,400
+  that exited with 1 were saved and run again, and gave the same links.
+- 67 million random layouts of 4 to 12 controls, on a fast model alone. None had an empty "Pins in
+  the way", or an exit code that `--two-way` changed. Question 8 came from these, and the bug from
+  mutating such layouts. I then ran both on the program.
+- 434 refusals on lists and grids. Each exited with 0 once the listed pins were taken out.
+- Speed: 24,000 card screens of 450 to 600 controls, in several file orders, with headers,
+  backdrops, parked controls, traps, vetoes of every change, and saved pins after controls were
+  added. None took over 0.3 s. Trees, staircases and nests of 3,000 took up to about 3 s, and a grid
+  of 30,000 took 30 s. Three piles holding 900 of 1,000 controls took up to 14 s.
+- A byte order mark, UTF-16, CRLF, numbers such as `10.0` and `1e2`, wrong types, half a surrogate
+  pair, odd file names, repeated options, closed input and output, and running through a link, with
+  no environment or without main.foreign. An id of `(none)` and a blank Braille cell (U+2800) is
+  accepted, and looks like no link, but I don't count it, since no real layout would have it.
