@@ -315,6 +315,70 @@ test "pins are refused with the same table under --two-way" with scenarios {
   })
 }
 
+// A row of cards like the one in examples/card-row.json.
+fn card_row(count: Size) -> List<Control> {
+  var controls = List<Control>()
+  for at in 0..count {
+    x = i32(220 * at)
+    controls.push(Control { id: "card{at}", x, y: 0, width: 200, height: 150 })
+    controls.push(Control { id: "photo{at}", x: x + 10, y: 10, width: 180, height: 100 })
+    controls.push(Control { id: "more{at}", x: x + 174, y: 65, width: 20, height: 20 })
+  }
+
+  controls
+}
+
+fn pin_list(pins: [Pin]) -> Text { "{json.encode(Saved { pins: copy pins })}\n" }
+
+test "in a row of cards, the next photo is 4 presses away, however long the row is" with scenarios {
+  with_tool(() => {
+    expect run_command("--from photo0", input: example("card-row.json"))
+      == CommandResult { stdout: example("card-row.txt") }
+
+    report = run_pinned("--from photo0", card_row(60), pin_list([])).stdout
+    expect report.lines().any(line => line.words().list() == ["photo1", "1", "4"])
+  })
+}
+
+test "a trip of just 10 presses isn't a detour" with scenarios {
+  saved = pin_list([
+    pin("photo0", :right, "more0"),
+    pin("card1", :right, "more1"),
+    pin("card2", :right, "more2"),
+    pin("card3", :right, "more3"),
+    pin("more3", :left, "photo3"),
+    pin("card4", :right, "more4"),
+  ])
+
+  with_tool(() => {
+    expect run_pinned("--as-pins", card_row(5), pin_list([])) == CommandResult { stdout: saved }
+  })
+}
+
+test "a detour is ended around a pin, and that change gets a return link" with scenarios {
+  veto = pin("more1", :left, "card0")
+  saved = pin_list([
+    veto,
+    pin("photo0", :right, "more0"),
+    pin("more0", :left, "photo0"),
+    pin("card1", :right, "more1"),
+    pin("card2", :right, "more2"),
+    pin("photo2", :right, "more2"),
+    pin("more2", :left, "photo2"),
+    pin("card3", :right, "more3"),
+    pin("more3", :left, "card3"),
+    pin("card4", :right, "more4"),
+    pin("more4", :left, "photo4"),
+    pin("card5", :right, "more5"),
+    pin("more5", :left, "card5"),
+  ])
+
+  with_tool(() => {
+    expect run_pinned("--two-way --as-pins", card_row(6), pin_list([veto]))
+      == CommandResult { stdout: saved }
+  })
+}
+
 test "a refusal that can't be written gives exit code 3" with scenarios {
   with_tool(() => {
     write_file("refused.json", example("sign-in-refused.json"))
