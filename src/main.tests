@@ -5,10 +5,12 @@ import ./layout { Control, Pin }
 import ./links { Links, Neighbors }
 import ./model
 import ./old_focus { OldFocus }
+import ./pins { Pins }
 import ./reader
+import ./rewire { rewire }
 import ./screens {
-  Tile, piled_rects, random_pins, rects_of, scattered_tiles, separate_rects_of, stacked_rects,
-  with_own_centers,
+  Tile, card_rects, piled_rects, random_pins, rects_of, scattered_tiles, separate_rects_of,
+  stacked_rects, with_own_centers,
 }
 
 const sign_in: Str = embed "../examples/sign-in.json"
@@ -518,18 +520,19 @@ fn checked_saved_run(controls: [Control], written: [Pin], two_way: Bool) -> Int 
   (ids, rects) = (enabled.map(control => "{control.id}"), enabled.map(control => control.rect()))
   pins = reader.pins_in_force(ids, written)
   before = model.old_links(rects)
-  one_way = model.rewired(rects, pins, before)
+  chosen = model.rewired(rects, pins, before)
   has_own_centers = with_own_centers(rects).size == rects.size
 
   option = if two_way { "--two-way" } else { "" }
   outcome = run_pinned(option, controls, json.encode(Saved { pins: written }))
   saved = run_pinned("--as-pins {option}", controls, json.encode(Saved { pins: written }))
-  if model.loses_a_trip(before, one_way) or (has_own_centers and not model.connects_all(one_way)) {
-    reader.check_refusal(outcome.stdout, ids, rects, pins, one_way)
+  if model.loses_a_trip(before, chosen) or (has_own_centers and not model.connects_all(chosen)) {
+    reader.check_refusal(outcome.stdout, ids, rects, pins, chosen)
     expect outcome == pins_refusal(outcome.stdout) and saved == outcome
     return outcome.exit_code
   }
 
+  one_way = model.with_detours_ended(rects, pins, before, chosen, 10)
   after = if two_way { model.two_way(pins, before, one_way) } else { one_way }
   expect model.stranded(after) == model.stranded(one_way)
   expect reader.checked_report(outcome.stdout, controls, written, 0).1.rows == after.rows
@@ -590,5 +593,23 @@ test "so do piled and stacked controls, pinned or not, with each exit code" with
 
     // Otherwise these screens would test very little.
     for code in [0, 1, 5] { expect codes.count(seen => seen == code) >= 50 }
+  })
+}
+
+test "on drawn cards, detours are ended as the model ends them" with scenarios {
+  set_time_limit(120s)
+  with_tool(() => {
+    var with_detours = 0
+    for seed in 0..2000 {
+      // Few designs have a detour, and the model is too slow to look for them.
+      rects = card_rects(u64(seed), 7)
+      before = model.old_links(rects)
+      if model.detours(Pins(), before, rewire(rects, Pins(), before), 10).is_empty() { continue }
+
+      with_detours += 1
+      _ = checked_saved_run(controls_of(rects, 99), [], two_way: seed % 2 == 0)
+    }
+
+    expect with_detours >= 10  // Otherwise these screens would test very little.
   })
 }

@@ -145,21 +145,26 @@ fn rank(change: Change) -> (Int, Int, Int, Int, Int) {
   (change.cost, change.score, change.from, Int(change.direction), change.to)
 }
 
-// The changes to one arrow that lead to a control that it couldn't reach.
-fn useful_changes(rects: [Rect], links: Links, from: Size, direction: Direction) -> List<Change> {
-  presses = all_presses(links)[from]
+// The changes that point one arrow at each control that lies its way.
+fn all_changes(rects: [Rect], links: Links, from: Size, direction: Direction) -> List<Change> {
   scores = rects.map(to => score(rects[from], direction, to))
   former = links.target(from, direction)
   present = if former is some(at) { scores[at] else panic("links point true") } else { 0 }
 
   var changes = List<Change>()
   for to, known in scores {
-    if known is some(new) and presses[to] is none {
+    if known is some(new) {
       changes.push(Change { from, direction, to, score: new, cost: new - present })
     }
   }
 
   changes
+}
+
+// The changes to one arrow that lead to a control that it couldn't reach.
+fn useful_changes(rects: [Rect], links: Links, from: Size, direction: Direction) -> List<Change> {
+  presses = all_presses(links)[from]
+  all_changes(rects, links, from, direction).filter(change => presses[change.to] is none)
 }
 
 fn unpinned(pins: Pins, from: Size) -> List<Direction> {
@@ -235,15 +240,63 @@ pub fn rewired(rects: [Rect], pins: Pins, before: Links) -> Links {
   }
 }
 
-// The return links that `--two-way` asks for, in order, where `one_way` has the links without it.
-pub fn return_links(pins: Pins, before: Links, one_way: Links) -> List<(Size, Direction, Size)> {
+// The rows of "Changed links".
+fn changed_links(pins: Pins, before: Links, links: Links) -> List<(Size, Direction)> {
   var rows = List<(Size, Direction)>()
   for from in 0..before.count() {
     for key in unpinned(pins, from) {
-      if one_way.target(from, key) != before.target(from, key) { rows.push((from, key)) }
+      if links.target(from, key) != before.target(from, key) { rows.push((from, key)) }
     }
   }
 
+  rows
+}
+
+// The changed links whose old target is more than `limit` presses from their control.
+pub fn detours(pins: Pins, before: Links, links: Links, limit: Int) -> List<(Size, Direction)> {
+  presses = all_presses(links)
+  changed_links(pins, before, links).filter(((from, key)) => {
+    old_target = before.target(from, key) else return false
+    not (presses[from][old_target] is some(count) and count <= limit)
+  })
+}
+
+// The links once each detour has had its turn, where `chosen` has the search's.
+pub fn with_detours_ended(
+  rects: [Rect],
+  pins: Pins,
+  before: Links,
+  chosen: Links,
+  limit: Int,
+) -> Links {
+  var links = chosen
+  for detour in detours(pins, before, chosen, limit) {
+    present = detours(pins, before, links, limit)
+    if not present.has(detour) { continue }
+
+    var changes = List<Change>()
+    for from in 0..rects.size {
+      for key in unpinned(pins, from) { changes.extend(all_changes(rects, links, from, key)) }
+    }
+
+    changes.sort_by(rank)
+    cheapest = changes.first_where(change => {
+      trial = applied(links, change)
+      left = detours(pins, before, trial, limit)
+      not left.has(detour)
+        and left.all(other => present.has(other))
+        and not loses_a_trip(links, trial)
+    })
+
+    if cheapest is some(change) { links = applied(links, change) }
+  }
+
+  links
+}
+
+// The return links that `--two-way` asks for, in order, where `one_way` has the links without it.
+pub fn return_links(pins: Pins, before: Links, one_way: Links) -> List<(Size, Direction, Size)> {
+  rows = changed_links(pins, before, one_way)
   var wanted = List<(Size, Direction, Size)>()
   for (control, arrow) in rows {
     target = one_way.target(control, arrow) else panic("a change has a new target")

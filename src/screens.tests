@@ -89,6 +89,20 @@ pub fn repeated_rects(seed: u64, count: Size) -> List<Rect> {
   List.filled_by(count, _ => kinds[min(rng.below(kinds.size), rng.below(kinds.size))])
 }
 
+// A row or a column of like cards, each of which holds a picture and a small button.
+pub fn card_rects(seed: u64, count: Size) -> List<Rect> {
+  var rng = random.new(seed), parts: List<Rect> = [rect(0, 0, 200, 150)]
+  for (width, height) in [(180, 100), (20, 20)] {
+    (x, y) = (rng.below(201 - width), rng.below(151 - height))
+    parts.push(rect(i32(x), i32(y), i32(width), i32(height)))
+  }
+
+  (across, down) = if rng.below(2) == 0 { (220, 0) } else { (0, 170) }
+  List.filled_by(count, at => at).flat_map(at => parts.map(part => {
+    Rect { ..part, x: part.x + i32(across * at), y: part.y + i32(down * at) }
+  }))
+}
+
 // The same links, with about half of them taken away.
 pub fn thinned(links: Links, seed: u64) -> Links {
   var rng = random.new(seed), kept = copy links
