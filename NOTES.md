@@ -22,6 +22,8 @@
     "Changed links".
 11. With `--two-way`, every change that's made without it is still made, and any other arrow that
     differs is a return link. Without it, no return link is made.
+12. Ending a detour loses no trip, moves no pin and makes no new detour. A layout with no detour
+    keeps its links.
 
 ## Other rules
 - B is *clear* to the right of A if B's center is past A's right edge and A's center is short of B's
@@ -74,6 +76,13 @@
   set aside. They and "Pins in the way" follow the order of the pins in the file.
 - `--as-pins` changes no exit code and no refusal, so `--from` is still checked, and refused pins
   still print their table.
+- A changed link is a *detour* if its old target is more than 10 presses from its control. Once the
+  links are chosen and the pins are judged, each detour gets one turn, in the order of "Changed
+  links". If it's still one, it gets the cheapest single change to any unpinned arrow that ends it
+  and keeps rule 12, or else it's left. Nothing is undone afterward.
+- Such a change costs what it adds to the score of its arrow's current link, and ties are as above.
+  If it puts an arrow back to its old target, that arrow is no longer a changed link. A detour that
+  was ended counts as new if a later change would bring it back.
 - If the return links together lose no trip, all are made. Otherwise they're tried one at a time, in
   the order of their rows, and each is made if it loses none. Those that were passed over are tried
   again until no more can be made.

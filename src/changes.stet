@@ -121,7 +121,7 @@ pub fn useful_changes(
 }
 
 // The changes that point one arrow at each of these targets, cheapest first.
-fn priced(
+pub fn priced(
   rects: [Rect],
   links: Links,
   from: Size,

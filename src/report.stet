@@ -1,6 +1,7 @@
 // Rewires a layout, and writes the report that the command prints.
 import json { Json }
 import unicode { Align }
+import ./detours { most_presses, with_detours_ended }
 import ./geometry { Direction }
 import ./layout { Layout, Pin, are_as_written, centers_differ, no_link }
 import ./links { Links }
@@ -74,12 +75,13 @@ pub fn Report.of(layout: Layout, two_way: Bool) -> Report {
   rects = layout.rects()
   before = old_links(rects)
   pinned = with_pins(before, layout.pins)
-  one_way = rewire(rects, layout.pins, pinned)
-  strands_needlessly = not survey.stranded(one_way).is_empty() and not layout.has_shared_center()
-  if strands_needlessly or loses_a_trip(before, one_way) {
-    fail Refusal { obstacles: obstacles(rects, layout.pins, one_way) }
+  chosen = rewire(rects, layout.pins, pinned)
+  strands_needlessly = not survey.stranded(chosen).is_empty() and not layout.has_shared_center()
+  if strands_needlessly or loses_a_trip(before, chosen) {
+    fail Refusal { obstacles: obstacles(rects, layout.pins, chosen) }
   }
 
+  one_way = with_detours_ended(rects, layout.pins, pinned, chosen, most_presses)
   if not two_way { return Report { layout, before, pinned, after: one_way } }
 
   after = with_return_links(layout.pins, pinned, one_way)

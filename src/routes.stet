@@ -56,7 +56,7 @@ pub fn leading_to(links: Links, goal: Size) -> List<Bool> {
   claim result.size == links.count()
   claim every from in 0..links.count() { result[from] == reaches(links, from, goal) }
 
-  sources = sources_of(links)
+  sources = Sources.of(links).lists
   var is_marked = List.filled(links.count(), false), pending: List<Size> = [goal]
   is_marked[goal] = true
   while pending.pop() is some(to) {
@@ -110,8 +110,12 @@ fn mark_all(controls: [Size], edit is_marked: List<Bool>, edit pending: List<Siz
 }
 
 // For each control, those that have an arrow to it.
-fn sources_of(links: Links) -> List<List<Size>> {
-  claim are_sources(links, result, links.count())
+pub type Sources { lists: List<List<Size>> }
+
+pub spec fn Sources.are_of(self, links: Links) -> Bool { are_sources(links, @lists, links.count()) }
+
+pub fn Sources.of(links: Links) -> Sources {
+  claim result.are_of(links)
 
   var sources = List.filled(links.count(), List<Size>())
   for from in 0..links.count() {
@@ -122,8 +126,11 @@ fn sources_of(links: Links) -> List<List<Size>> {
     }
   }
 
-  sources
+  Sources { lists: sources }
 }
+
+// How many arrows lead to this control.
+pub fn Sources.count(self, control: Size) -> Size { @lists[control].size }
 
 // Each source is real, and the arrows of the first `count` controls are all there.
 spec fn are_sources(links: Links, sources: [List<Size>], count: Int) -> Bool {
@@ -141,8 +148,32 @@ spec fn are_sources(links: Links, sources: [List<Size>], count: Int) -> Bool {
     }
 }
 
-// For each control, the fewest presses that get there from `start`, or none if no presses do.
-pub fn presses_from(links: Links, start: Size) -> List<Int?> {
+// For each control, the fewest presses that get from there to `goal`, or none if `limit` presses
+// don't.
+pub fn Sources.presses_to(self, goal: Size, limit: Int) -> List<Int?> {
+  var presses = List<Int?>.filled(@lists.size, none)
+  presses[goal] = 0
+  var frontier: List<Size> = [goal]
+  for count in 0..limit {
+    var found = List<Size>()
+    for to in frontier {
+      for from in @lists[to] {
+        if presses[from] is none {
+          presses[from] = count + 1
+          found.push(from)
+        }
+      }
+    }
+
+    frontier = found
+  }
+
+  presses
+}
+
+// For each control, the fewest presses that get there from `start`, or none if no presses do. With
+// a limit, it's also none if that takes more.
+pub fn presses_from(links: Links, start: Size, limit: Int? = none) -> List<Int?> {
   claim result.size == links.count()
   claim every to, answer in result {
     match answer {
@@ -155,7 +186,7 @@ pub fn presses_from(links: Links, start: Size) -> List<Int?> {
   var presses = List<Int?>.filled(links.count(), none)
   presses[start] = 0
   var frontier: List<Size> = [start], count = 0
-  while not frontier.is_empty() {
+  while not frontier.is_empty() and count != limit {
     invariant every at in frontier { at < presses.size and presses[at] == count }
     invariant every at, known in presses {
       if known is some(n) { n <= count and is_within(links, start, at, n) }

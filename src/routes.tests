@@ -18,6 +18,19 @@ test "the searches agree with the model" (tiles: List<Tile>) {
   }
 }
 
+test "a search with a limit finds just the trips that are within it" (tiles: List<Tile>) {
+  links = old_links(rects_of(tiles))
+  limit = each(0..4)
+  within = model.all_presses(links).map(row => row.map(presses => {
+    if presses is some(count) and count <= limit { presses } else { none }
+  }))
+
+  for control, expected in within {
+    expect presses_from(links, control, limit) == expected
+    expect Sources.of(links).presses_to(control, limit) == within.map(row => row[control])
+  }
+}
+
 test "marks add up over several searches" (tiles: [Tile; 6]) {
   links = old_links(rects_of(tiles))
   expected = model.all_presses(links)

@@ -101,20 +101,30 @@ awk 'BEGIN {
 expect_exit 0 cards.json
 expect_line 'Stranded by the new links: none'
 
-# Usage: expect_two_way COLUMNS FIRST SECOND ADDED
-# Each of 1,000 cards holds two controls, given as "X Y WIDTH HEIGHT". --two-way strands none, keeps
-# every change, and makes ADDED more.
-expect_two_way() {
-  awk -v columns="$1" -v first="$2" -v second="$3" '
+# Usage: cards COUNT COLUMNS FIRST SECOND
+# Each card holds two controls, given as "X Y WIDTH HEIGHT".
+cards() {
+  awk -v count="$1" -v columns="$2" -v first="$3" -v second="$4" '
     function place(id, rect,  r) {
       split(rect, r)
       print id i, i % columns * 220 + r[1], int(i / columns) * 170 + r[2], r[3], r[4]
     }
     BEGIN {
-      for (i = 0; i < 1000; i++) {
+      for (i = 0; i < count; i++) {
         place("card", "0 0 200 150"); place("first", first); place("second", second)
       }
-    }' | to_layout > two-way.json
+    }' | to_layout
+}
+
+# If its detour were left, the next photo in this row would be 2,995 presses away.
+cards 1000 1000 "10 10 180 100" "174 65 20 20" > row.json
+expect_exit 0 row.json "--from first0"
+expect_line ' +first1 +1 +4'
+
+# Usage: expect_two_way COLUMNS FIRST SECOND ADDED
+# On 1,000 such cards, --two-way strands none, keeps every change, and makes ADDED more.
+expect_two_way() {
+  cards 1000 "$1" "$2" "$3" > two-way.json
   expect_exit 0 two-way.json
   changed_links > one-way
   expect_exit 0 two-way.json --two-way
