@@ -7,12 +7,43 @@ import ./geometry { Direction, Rect, lies_toward }
 import ./links { Links }
 import ./pins { Pins, obeys_pins }
 import ./routes { Sources, presses_from, reached_from }
-import ./trips { is_within, keeps_trips }
+import ./trips { Trip, is_within, keeps_trips, press, press_all, same_but_for }
 
 // The limit, which comes from NOTES.md. Tests pass lower ones, so that small screens have detours.
 pub const most_presses = 10
 
-pub type Limit = Int where it >= 1
+pub type Limit = Size where it >= 1
+
+spec fn is_too_far(start: Links, links: Links, from: Size, key: Direction, limit: Int) -> Bool {
+  from < start.count()
+    and start.target(from, key) is some(goal)
+    and not is_within(links, from, goal, limit)
+}
+
+spec fn is_new_detour(
+  start: Links,
+  before: Links,
+  after: Links,
+  from: Size,
+  key: Direction,
+  limit: Int,
+) -> Bool {
+  is_too_far(start, after, from, key, limit) and not is_too_far(start, before, from, key, limit)
+}
+
+pub spec fn has_no_detour(start: Links, links: Links, limit: Int) -> Bool {
+  opaque
+  every from in 0..start.count() {
+    every key: Direction { not is_too_far(start, links, from, key, limit) }
+  }
+}
+
+pub spec fn makes_no_detour(start: Links, before: Links, after: Links, limit: Int) -> Bool {
+  opaque
+  every from in 0..start.count() {
+    every key: Direction { not is_new_detour(start, before, after, from, key, limit) }
+  }
+}
 
 pub fn with_detours_ended(
   rects: [Rect],
@@ -21,10 +52,21 @@ pub fn with_detours_ended(
   chosen: Links,
   limit: Limit,
 ) -> Links {
-  require start.count() == chosen.count()
+  proved require start.count() == rects.size, chosen.point_true(rects), obeys_pins(chosen, pins)
+  claim if succeeds { result.point_true(rects) and obeys_pins(result, pins) }
+  claim if succeeds {
+    keeps_trips(chosen, result) and makes_no_detour(start, chosen, result, limit)
+  }
+
+  claim if succeeds and has_no_detour(start, chosen, limit) { result == chosen }
+  claim if succeeds and chosen == start { result == chosen }
 
   var links = chosen
   for (from, direction) in chosen.differences_from(start) {
+    invariant links.point_true(rects) and obeys_pins(links, pins)
+    invariant keeps_trips(chosen, links) and makes_no_detour(start, chosen, links, limit)
+    invariant if has_no_detour(start, chosen, limit) { links == chosen }
+
     if not is_detour(start, links, from, direction, limit) { continue }
     goal = start.target(from, direction) else panic("a detour has an old target")
 
@@ -39,8 +81,19 @@ pub fn with_detours_ended(
 }
 
 fn is_detour(start: Links, links: Links, from: Size, direction: Direction, limit: Limit) -> Bool {
+  require start.count() == links.count()
+  claim result == is_too_far(start, links, from, direction, limit)
+
   goal = start.target(from, direction) else return false
+  prove press_all(links, from, Trip { keys: [direction] }.keys) == press(links, from, direction)
   links.target(from, direction) != goal and presses_from(links, from, limit)[goal] is none
+}
+
+spec fn is_allowed(rects: [Rect], pins: Pins, change: Change) -> Bool {
+  change.from < rects.size
+    and change.to < rects.size
+    and lies_toward(rects[change.from], change.direction, rects[change.to])
+    and not pins.has((change.from, change.direction))
 }
 
 // The changes that would bring `goal` within `limit` presses of `origin`, cheapest first. Some that
@@ -57,15 +110,24 @@ fn shortcuts(
   goal: Size,
   limit: Limit,
 ) -> List<Change> {
+  proved require links.count() == rects.size, sources.are_of(links)
+  claim if succeeds {
+    every change in result { is_allowed(rects, pins, change) }
+  }
+
   var near_goal = List<(Size, Int)>()
-  for to, presses in sources.presses_to(goal, limit - 1) {
+  for to, presses in sources.presses_to(links, goal, limit - 1) {
     if presses is some(after) { near_goal.push((to, after)) }
   }
 
   var changes = List<Change>()
   for from, presses in presses_from(links, origin, limit - 1) {
+    invariant every change in changes { is_allowed(rects, pins, change) }
+
     before = presses else continue
     for direction in Direction.all {
+      invariant every change in changes { is_allowed(rects, pins, change) }
+
       if pins.has((from, direction)) { continue }
 
       // Changing the only link to a control would lose a trip. On a pile, most arrows are like
@@ -74,6 +136,10 @@ fn shortcuts(
 
       var targets = List<Size>()
       for (to, after) in near_goal {
+        invariant every target in targets {
+          target < rects.size and lies_toward(rects[from], direction, rects[target])
+        }
+
         if before + 1 + after <= limit and lies_toward(rects[from], direction, rects[to]) {
           targets.push(to)
         }
@@ -95,22 +161,65 @@ fn with_harmless_change(
   change: Change,
   limit: Limit,
 ) -> Links? {
-  // With no link, it stays put.
-  former = links.target(change.from, change.direction) else change.from
-  trial = (copy links).changed(change.from, change.direction, change.to)
+  proved require start.count() == links.count(), sources.are_of(links)
+  claim if result is some(trial) {
+    trial == links.changed(change.from, change.direction, change.to)
+      and keeps_trips(links, trial)
+      and makes_no_detour(start, links, trial, limit)
+  }
 
-  // A new detour can only come of a trip that was within the limit by way of this arrow.
+  trial = (copy links).changed(change.from, change.direction, change.to)
+  if makes_a_detour(start, links, sources, trial, change.from, change.direction, limit) {
+    return none
+  }
+
+  former = links.target(change.from, change.direction) else change.from
+  proof trips.detour_keeps_trips(links, trial, change.from, change.direction)
+  if reached_from(trial, change.from)[former] { trial } else { none }
+}
+
+// `trial` differs from `links` in just this arrow of `control`. So a new detour can only come of a
+// trip that was within the limit by way of that arrow.
+fn makes_a_detour(
+  start: Links,
+  links: Links,
+  sources: Sources,
+  trial: Links,
+  control: Size,
+  arrow: Direction,
+  limit: Limit,
+) -> Bool {
+  proved require start.count() == links.count(), sources.are_of(links)
+  proved require same_but_for(links, trial, control, arrow)
+  claim result or makes_no_detour(start, links, trial, limit)
+
+  former = links.target(control, arrow) else control  // An arrow with no link stays put.
   onward = presses_from(links, former, limit - 1)
-  for from, presses in sources.presses_to(change.from, limit - 1) {
+  for from, presses in sources.presses_to(links, control, limit - 1) {
+    invariant every earlier in 0..from {
+      every key: Direction { not is_new_detour(start, links, trial, earlier, key, limit) }
+    }
+
+    prove every key: Direction {
+      if is_new_detour(start, links, trial, from, key, limit) {
+        presses is some(before)
+          and start.target(from, key) is some(goal)
+          and onward[goal] is some(after)
+          and before + 1 + after <= limit
+      }
+    } by {
+      trips.change_spares_trips(links, trial, control, arrow, from, presses else limit, limit)
+    }
+
     before = presses else continue
     for direction in Direction.all {
       goal = start.target(from, direction) else continue
       after = onward[goal] else continue
       if before + 1 + after <= limit and is_detour(start, trial, from, direction, limit) {
-        return none
+        return true
       }
     }
   }
 
-  if reached_from(trial, change.from)[former] { trial } else { none }
+  false
 }

@@ -1,7 +1,7 @@
 // Rewires a layout, and writes the report that the command prints.
 import json { Json }
 import unicode { Align }
-import ./detours { most_presses, with_detours_ended }
+import ./detours { has_no_detour, makes_no_detour, most_presses, with_detours_ended }
 import ./geometry { Direction }
 import ./layout { Layout, Pin, are_as_written, centers_differ, no_link }
 import ./links { Links }
@@ -60,9 +60,18 @@ pub fn Report.of(layout: Layout, two_way: Bool) -> Report {
         or (centers_differ(layout.enabled) and not is_connected(after)))
   }
 
-  // Only `two_way` adds to the search's links. It adds just return links, and they lose no trip.
+  // Ending detours loses no trip and makes no new detour. With none, the search's links are kept.
   claim if succeeds {
-    last rewire returned one_way
+    last rewire returned chosen
+      and last with_detours_ended returned one_way
+      and keeps_trips(chosen, one_way)
+      and makes_no_detour(result.pinned, chosen, one_way, 10)
+      and if has_no_detour(result.pinned, chosen, 10) { one_way == chosen }
+  }
+
+  // Only `two_way` adds to those links. It adds just return links, and they lose no trip.
+  claim if succeeds {
+    last with_detours_ended returned one_way
       and if two_way {
         only_adds_return_links(layout.pins, result.pinned, one_way, result.after)
           and lacks_no_harmless_link(layout.pins, result.pinned, one_way, result.after)

@@ -150,43 +150,108 @@ spec fn are_sources(links: Links, sources: [List<Size>], count: Int) -> Bool {
 
 // For each control, the fewest presses that get from there to `goal`, or none if `limit` presses
 // don't.
-pub fn Sources.presses_to(self, goal: Size, limit: Int) -> List<Int?> {
-  var presses = List<Int?>.filled(@lists.size, none)
+pub fn Sources.presses_to(self, links: Links, goal: Size, limit: Size) -> List<Int?> {
+  proved require @are_of(links)
+  claim result.size == links.count()
+
+  // No count is too high, and none is missing.
+  claim every from, answer in result {
+    fewest = answer else limit + 1
+    fewest >= 0 and not is_within(links, from, goal, fewest - 1)
+  }
+
+  var presses = List<Int?>.filled(links.count(), none)
   presses[goal] = 0
   var frontier: List<Size> = [goal]
   for count in 0..limit {
-    var found = List<Size>()
-    for to in frontier {
-      for from in @lists[to] {
-        if presses[from] is none {
-          presses[from] = count + 1
-          found.push(from)
-        }
+    invariant presses.size == @lists.size and presses[goal] == 0
+    invariant every at in frontier { at < presses.size and presses[at] == count }
+    invariant every to, known in presses {
+      if known is some(there) {
+        there >= 0
+          and ((there == count and frontier.has(to))
+            or (there < count and every from in @lists[to] {
+              from < presses.size and presses[from] is some(here) and here <= there + 1
+            }))
       }
     }
 
-    frontier = found
+    frontier = @press_once_earlier(frontier, count + 1, edit presses)
+  }
+
+  prove every from in 0..links.count() {
+    every trip: Trip {
+      if press_all(links, from, trip.keys) == goal and trip.keys.size <= limit {
+        presses[from] is some(n) and n <= trip.keys.size
+      }
+    }
+  } by {
+    trips.no_keys_are_fewer_back(links, presses, limit, from, trip.keys)
   }
 
   presses
 }
 
+// Gives `count` to the controls that have none yet and lead to the frontier, and returns them.
+fn Sources.press_once_earlier(
+  self,
+  frontier: [Size],
+  count: Int,
+  edit presses: List<Int?>,
+) -> List<Size> {
+  claim presses.size == (old presses).size
+  claim every at in result { at < presses.size }
+  claim every at, known in presses {
+    if result.has(at) {
+      (old presses)[at] is none and known == count
+    } else {
+      known == (old presses)[at]
+    }
+  }
+
+  claim every to in frontier {
+    to < @lists.size
+      and every from in @lists[to] { from < presses.size and presses[from] is not none }
+  }
+
+  var found = List<Size>()
+  for to in frontier {
+    for from in @lists[to] {
+      if presses[from] is none {
+        presses[from] = count
+        found.push(from)
+      }
+    }
+  }
+
+  found
+}
+
 // For each control, the fewest presses that get there from `start`, or none if no presses do. With
 // a limit, it's also none if that takes more.
-pub fn presses_from(links: Links, start: Size, limit: Int? = none) -> List<Int?> {
+pub fn presses_from(links: Links, start: Size, limit: Size? = none) -> List<Int?> {
   claim result.size == links.count()
   claim every to, answer in result {
     match answer {
       some(fewest) =>
         is_within(links, start, to, fewest) and not is_within(links, start, to, fewest - 1)
-      none => not reaches(links, start, to)
+      none => if limit is some(most) {
+        not is_within(links, start, to, most)
+      } else {
+        not reaches(links, start, to)
+      }
     }
+  }
+
+  claim every answer in result {
+    if answer is some(fewest) and limit is some(most) { fewest <= most }
   }
 
   var presses = List<Int?>.filled(links.count(), none)
   presses[start] = 0
   var frontier: List<Size> = [start], count = 0
   while not frontier.is_empty() and count != limit {
+    invariant if limit is some(most) { count <= most }
     invariant every at in frontier { at < presses.size and presses[at] == count }
     invariant every at, known in presses {
       if known is some(n) { n <= count and is_within(links, start, at, n) }
@@ -207,7 +272,9 @@ pub fn presses_from(links: Links, start: Size, limit: Int? = none) -> List<Int?>
   }
 
   prove every trip: Trip {
-    presses[press_all(links, start, trip.keys)] is some(n) and n <= trip.keys.size
+    if frontier.is_empty() or trip.keys.size <= count {
+      presses[press_all(links, start, trip.keys)] is some(n) and n <= trip.keys.size
+    }
   } by {
     trips.no_keys_are_fewer(links, presses, start, trip.keys)
   }

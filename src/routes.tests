@@ -27,7 +27,7 @@ test "a search with a limit finds just the trips that are within it" (tiles: Lis
 
   for control, expected in within {
     expect presses_from(links, control, limit) == expected
-    expect Sources.of(links).presses_to(control, limit) == within.map(row => row[control])
+    expect Sources.of(links).presses_to(links, control, limit) == within.map(row => row[control])
   }
 }
 

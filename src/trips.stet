@@ -196,10 +196,107 @@ pub spec fn has_no_shortcut(links: Links, presses: [Int?], from: Size) -> Bool {
 
 pub proof fn no_keys_are_fewer(links: Links, presses: [Int?], start: Size, keys: [Direction]) {
   require start < links.count(), presses.size == links.count(), presses[start] == 0
-  require every from in 0..links.count() { has_no_shortcut(links, presses, from) }
+  require every from in 0..links.count() {
+    has_no_shortcut(links, presses, from) or (presses[from] is some(count) and count >= keys.size)
+  }
+
   claim presses[press_all(links, start, keys)] is some(count) and count <= keys.size
 
   if keys.size > 0 {
     no_keys_are_fewer(links, presses, start, keys[..keys.size - 1])
+  }
+}
+
+// `presses` counts the way to some goal. A control that leads to one that's fewer than `limit`
+// presses from it has a count too, and that's at most one more.
+spec fn counts_back(links: Links, presses: [Int?], limit: Int) -> Bool {
+  presses.size == links.count() and every from in 0..links.count() {
+    every key: Direction {
+      if presses[press(links, from, key)] is some(there) and there < limit {
+        presses[from] is some(here) and here <= there + 1
+      }
+    }
+  }
+}
+
+pub proof fn no_keys_are_fewer_back(
+  links: Links,
+  presses: [Int?],
+  limit: Int,
+  from: Size,
+  keys: [Direction],
+) {
+  require counts_back(links, presses, limit), from < links.count()
+  claim if presses[press_all(links, from, keys)] is some(rest) and keys.size + rest <= limit {
+    presses[from] is some(count) and count <= keys.size + rest
+  }
+
+  if keys.size > 0 {
+    no_keys_are_fewer_back(links, presses, limit, from, keys[..keys.size - 1])
+  }
+}
+
+// If a change to one arrow sends these keys elsewhere, they used to go by way of it. It takes at
+// least `nearest` of them to get to that arrow, which leaves the rest to go on from its target.
+proof fn keys_pass_by(
+  before: Links,
+  after: Links,
+  control: Size,
+  arrow: Direction,
+  from: Size,
+  keys: [Direction],
+  nearest: Int,
+) {
+  require same_but_for(before, after, control, arrow), from < before.count()
+  require not is_within(before, from, control, nearest - 1)
+  claim press_all(after, from, keys) == press_all(before, from, keys)
+    or is_within(
+      before,
+      press(before, control, arrow),
+      press_all(before, from, keys),
+      keys.size - nearest - 1,
+    )
+
+  if keys.last() is some(last) {
+    earlier = Trip { keys: keys[..keys.size - 1] }
+    former = press(before, control, arrow)
+    keys_pass_by(before, after, control, arrow, from, earlier.keys, nearest)
+    prove press_all(before, former, Trip { keys: [] }.keys) == former
+    within_one_more(
+      before,
+      former,
+      press_all(before, from, earlier.keys),
+      last,
+      keys.size - nearest - 1,
+    )
+  }
+}
+
+// So a trip that's within the limit stays so, unless there was time to make it by way of that
+// arrow.
+pub proof fn change_spares_trips(
+  before: Links,
+  after: Links,
+  control: Size,
+  arrow: Direction,
+  from: Size,
+  nearest: Int,
+  limit: Int,
+) {
+  require same_but_for(before, after, control, arrow), from < before.count()
+  require not is_within(before, from, control, nearest - 1)
+  claim every to in 0..before.count() {
+    if is_within(before, from, to, limit) {
+      is_within(after, from, to, limit)
+        or is_within(before, press(before, control, arrow), to, limit - nearest - 1)
+    }
+  }
+
+  prove every trip: Trip {
+    to = press_all(before, from, trip.keys)
+    press_all(after, from, trip.keys) == to
+      or is_within(before, press(before, control, arrow), to, trip.keys.size - nearest - 1)
+  } by {
+    keys_pass_by(before, after, control, arrow, from, trip.keys, nearest)
   }
 }
