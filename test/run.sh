@@ -137,6 +137,34 @@ expect_two_way() {
 expect_two_way 5 "15 65 180 20" "77 43 24 24" 1000
 expect_two_way 2 "6 46 150 100" "15 39 180 20" 499
 
+# Usage: pinned_cards COUNT COLUMNS SECOND ARROW PARTS
+# Each card has a button in its exact middle. ARROW is pinned to nothing on these parts of each.
+pinned_cards() {
+  cards "$1" "$2" "80 55 40 40" "$3" | sed '$s/]}$//'
+  awk -v count="$1" -v arrow="$4" -v parts="$5" '
+    BEGIN {
+      printf "],\n\"pins\":["
+      size = split(parts, part)
+      for (i = 0; i < count * size; i++) {
+        id = part[i % size + 1] int(i / size)
+        printf "%s{\"from\":\"%s\",\"arrow\":\"%s\",\"to\":\"(none)\"}", i ? "," : "", id, arrow
+      }
+      print "]}"
+    }'
+}
+
+# Each of these cards has a risky change to try, which leads to a change on every card above it.
+pinned_cards 1000 1 "10 125 180 20" up "first second" > feed.json
+for option in "" --two-way; do
+  expect_exit 5 feed.json $option
+  diff - out << 'END'
+Pins in the way
+  control    arrow  pinned  unreached
+  first999   up     (none)  card998
+  second999  up     (none)  card999
+END
+done
+
 # No arrow can lead from one of these to another.
 awk 'BEGIN { for (i = 0; i < 500; i++) print "layer" i, 0, 0, 20, 20 }' | to_layout > stack.json
 expect_exit 1 stack.json
