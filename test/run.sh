@@ -165,6 +165,19 @@ Pins in the way
 END
 done
 
+# Usage: expect_in_the_way PINS COLUMNS SECOND ARROW PARTS
+# Counting the pins in the way keeps the search from saving time by giving up.
+expect_in_the_way() {
+  pinned_cards 1000 "$2" "$3" "$4" "$5" > "pinned-$4.json"
+  expect_exit 5 "pinned-$4.json"
+  [ "$(wc -l < out)" -eq $((2 + $1)) ] || { echo "pinned-$4.json: $(wc -l < out) lines"; exit 1; }
+}
+
+# On these, thousands of risky changes come to nothing, and most controls can't help.
+expect_in_the_way 2998 1 "10 125 180 20" up "card first second"
+expect_in_the_way 2999 1 "10 125 180 20" down "card first second"
+expect_in_the_way 2997 1000 "80 55 40 40" right "card first second"
+
 # No arrow can lead from one of these to another.
 awk 'BEGIN { for (i = 0; i < 500; i++) print "layer" i, 0, 0, 20, 20 }' | to_layout > stack.json
 expect_exit 1 stack.json
