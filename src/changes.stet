@@ -13,6 +13,14 @@ import ./trips { keeps_trips, press, reaches }
 // `cost` is how much worse the old module scores `to` than the target that it replaces.
 pub data Change { from: Size, direction: Direction, to: Size, score: Score, cost: Int }
 
+// The arrow isn't pinned, and `to` lies that way.
+pub fn is_allowed(rects: [Rect], pins: Pins, from: Size, direction: Direction, to: Size) -> Bool {
+  from < rects.size
+    and to < rects.size
+    and lies_toward(rects[from], direction, rects[to])
+    and not pins.has((from, direction))
+}
+
 pub spec fn is_useful(
   rects: [Rect],
   links: Links,

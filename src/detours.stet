@@ -2,7 +2,7 @@
 // from its control.
 //
 // `start` has the old links with the pins in, so a pinned arrow never counts as changed.
-import ./changes { Change, is_cheaper, priced }
+import ./changes { Change, is_allowed, is_cheaper, priced }
 import ./geometry { Direction, Rect, lies_toward }
 import ./links { Links }
 import ./pins { Pins, obeys_pins }
@@ -89,13 +89,6 @@ fn is_detour(start: Links, links: Links, from: Size, direction: Direction, limit
   links.target(from, direction) != goal and presses_from(links, from, limit)[goal] is none
 }
 
-spec fn is_allowed(rects: [Rect], pins: Pins, change: Change) -> Bool {
-  change.from < rects.size
-    and change.to < rects.size
-    and lies_toward(rects[change.from], change.direction, rects[change.to])
-    and not pins.has((change.from, change.direction))
-}
-
 // The changes that would bring `goal` within `limit` presses of `origin`, cheapest first. Some that
 // would lose a trip are left out.
 //
@@ -112,7 +105,9 @@ fn shortcuts(
 ) -> List<Change> {
   proved require links.count() == rects.size, sources.are_of(links)
   claim if succeeds {
-    every change in result { is_allowed(rects, pins, change) }
+    every change in result {
+      is_allowed(rects, pins, change.from, change.direction, change.to)
+    }
   }
 
   var near_goal = List<(Size, Int)>()
@@ -122,11 +117,15 @@ fn shortcuts(
 
   var changes = List<Change>()
   for from, presses in presses_from(links, origin, limit - 1) {
-    invariant every change in changes { is_allowed(rects, pins, change) }
+    invariant every change in changes {
+      is_allowed(rects, pins, change.from, change.direction, change.to)
+    }
 
     before = presses else continue
     for direction in Direction.all {
-      invariant every change in changes { is_allowed(rects, pins, change) }
+      invariant every change in changes {
+        is_allowed(rects, pins, change.from, change.direction, change.to)
+      }
 
       if pins.has((from, direction)) { continue }
 

@@ -1,12 +1,15 @@
 // Chooses all of a screen's links together, starting from the old ones.
-import ./changes { Change, best_change, is_cheaper, is_useful, useful_changes }
+import ./arrows { Arrow, free_arrows }
+import ./changes { Change, best_change, is_allowed, is_cheaper }
 import ./geometry { Direction, Rect, are_apart }
 import ./links { Links }
+import ./obstacles
 import ./old_focus { old_scores }
 import ./pins { Pins, obeys_pins }
 import ./proofs/settled
-import ./prospects { Prospects }
 import ./routes { reached_from }
+import ./survey
+import ./trials { DeadEnds, Trial }
 import ./trips { is_connected, keeps_trips }
 import ./twins { Twins }
 
@@ -36,7 +39,7 @@ pub fn rewire(rects: [Rect], pins: Pins, before: Links) -> Links {
   var links = before
   make_safe_changes(rects, pins, edit links)
   proof settled.settled_links_connect(rects, pins, links)
-  while after_risky_change(rects, pins, links) is some(better) { links = better }
+  make_risky_changes(rects, pins, edit links)
   undo_needless_changes(before, edit links)
   links
 }
@@ -100,69 +103,55 @@ fn take_offers(rects: [Rect], pins: Pins, edit links: Links, take offers: List<C
   }
 }
 
-// Where controls share a center or arrows are pinned, safe changes can run out too soon. So this
-// tries each unpinned arrow's cheapest useful change anyway, and returns the first outcome in which
-// safe changes win back what it cut off.
-fn after_risky_change(rects: [Rect], pins: Pins, links: Links) -> Links? {
+// Where controls share a center or arrows are pinned, safe changes can run out too soon.
+fn make_risky_changes(rects: [Rect], pins: Pins, edit links: Links) {
   proved require links.point_true(rects)
-  claim if succeeds and result is some(better) { does_no_harm(rects, pins, links, better) }
+  claim does_no_harm(rects, pins, old links, links)
 
-  risks = risky_changes(rects, pins, links)
-  if risks.is_empty() { return none }
+  if survey.stranded(links).is_empty() { return }
 
-  prospects = Prospects.of(rects, pins, links)
-  for change in risks {
-    former = links.target(change.from, change.direction) else panic("a risky arrow has a link")
-    var trial = links.changed(change.from, change.direction, change.to)
-    follow_up(rects, pins, prospects, edit trial)
-    if reached_from(trial, change.from)[former] {
-      proof trips.each_press_is_a_trip(links.changed(change.from, change.direction, change.to))
-      proof trips.detours_keep_trips(links, trial)
-      return trial
+  var arrows = free_arrows(rects, pins)
+  while after_risky_change(rects, pins, edit arrows, links) is some(better) { links = better }
+}
+
+// Tries each linked, unpinned arrow's cheapest useful change, though it isn't safe, and returns the
+// first outcome in which safe changes win back what it cut off.
+fn after_risky_change(
+  rects: [Rect],
+  pins: Pins,
+  edit arrows: List<List<Arrow>>,
+  links: Links,
+) -> Links? {
+  proved require links.point_true(rects)
+  claim if succeeds and result is some(better) {
+    better.point_true(rects)
+      and (if obeys_pins(links, pins) { obeys_pins(better, pins) })
+      and keeps_trips(links, better)
+  }
+
+  untried = Trial.of(links, [])
+  var dead_ends = DeadEnds()
+  for from in 0..links.count() {
+    for at in 0..arrows[from].size {
+      direction = arrows[from][at].direction
+      former = links.target(from, direction) else continue
+      to = untried.closest_unreached(rects, edit arrows[from][at]) else continue
+      if not is_allowed(rects, pins, from, direction, to) {
+        panic("a free arrow faces what it ranks")
+      }
+
+      var trial = Trial.of(links.changed(from, direction, to), [from])
+      trial.follow_up(rects, pins, edit arrows, edit dead_ends)
+      if not trial.reaches(from, former) { continue }
+      if obstacles.loses_a_trip(links, trial.links) {
+        panic("a trial only follows up with safe changes")
+      }
+
+      return trial.links
     }
   }
 
   none
-}
-
-// Each linked, unpinned arrow's cheapest useful change, whether or not it's safe.
-fn risky_changes(rects: [Rect], pins: Pins, links: Links) -> List<Change> {
-  proved require links.point_true(rects)
-  claim if succeeds {
-    every change in result {
-      is_useful(rects, links, change.from, change.direction, change.to)
-        and not pins.has((change.from, change.direction))
-    }
-  }
-
-  var risks = List<Change>()
-  for from in 0..links.count() {
-    is_reached = reached_from(links, from)
-    for direction in Direction.all {
-      if links.target(from, direction) is none or pins.has((from, direction)) { continue }
-      useful = useful_changes(rects, links, from, direction, is_reached)
-      if useful.first() is some(change) { risks.push(change) }
-    }
-  }
-
-  risks
-}
-
-// Does what `make_safe_changes` would, but only asks the controls that might have an offer.
-fn follow_up(rects: [Rect], pins: Pins, prospects: Prospects, edit trial: Links) {
-  proved require trial.point_true(rects)
-  claim does_no_harm(rects, pins, old trial, trial)
-
-  loop {
-    var twins = Twins.new()
-    offers = prospects.under(trial).filter_map(from => match twins.offer(rects, pins, trial, from) {
-      :same_as_twin(change) => change
-      :unknown => best_change(rects, pins, trial, from)
-    })
-
-    if offers.is_empty() { return }
-    take_offers(rects, pins, edit trial, offers)
-  }
 }
 
 // A later change can make an earlier one needless. This puts back old links for as long as one can

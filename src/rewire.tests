@@ -69,6 +69,11 @@ test "the whole search makes the same changes as the model" (tiles: [Tile; 8]) {
   expect checked_rewire(rects).rows == model.rewired(rects, Pins(), model.old_links(rects)).rows
 }
 
+fn has_risky_change(rects: [Rect], pins: Pins, links: Links) -> Bool {
+  var arrows = free_arrows(rects, pins)
+  after_risky_change(rects, pins, edit arrows, links) is not none
+}
+
 test "it does so on piles, which take several changes and some risky ones" {
   var risky = 0
   for seed in 0..400 {
@@ -78,7 +83,7 @@ test "it does so on piles, which take several changes and some risky ones" {
 
       var cautious = copy before
       make_safe_changes(rects, Pins(), edit cautious)
-      if after_risky_change(rects, Pins(), cautious) is not none { risky += 1 }
+      if has_risky_change(rects, Pins(), cautious) { risky += 1 }
     }
   }
 
@@ -272,7 +277,7 @@ test "with pins, the search makes the model's changes, and none to a pinned arro
 
       var cautious = copy start
       make_safe_changes(rects, pins, edit cautious)
-      if after_risky_change(rects, pins, cautious) is not none { risky += 1 }
+      if has_risky_change(rects, pins, cautious) { risky += 1 }
       if after.rows != start.rows { mended += 1 }
     }
   }
