@@ -216,7 +216,7 @@ test "pins that lose an old trip are refused, even with a shared center" with sc
   })
 }
 
-test "the pins in force are saved, and then the changed links" with scenarios {
+test "all pins are saved, in force or set aside, and then the changed links" with scenarios {
   input = sign_in_with([
     pin("register", :down, "(none)"),
     pin("sign-in", :down, "passkey"),
@@ -224,11 +224,27 @@ test "the pins in force are saved, and then the changed links" with scenarios {
   ])
 
   saved = `{"pins":[{"from":"register","arrow":"down","to":"(none)"},`
+    + `{"from":"sign-in","arrow":"down","to":"passkey"},`
     + `{"from":"password","arrow":"down","to":"sign-in"},`
     + `{"from":"sign-in","arrow":"up","to":"forgot"}]}`
 
   with_tool(() => {
     expect run_command("--as-pins", input: input) == CommandResult { stdout: "{saved}\n" }
+  })
+}
+
+fn not_saved(pin: Pin) -> Text {
+  "arrows: warning: the {pin.arrow.name} pin from {pin.from} to {pin.to} isn't saved,"
+    + " since it's set aside and that arrow has changed\n"
+}
+
+test "a pin that's set aside gives way to a change of its arrow, with a warning" with scenarios {
+  (overtaken, kept) = (pin("password", :down, "passkey"), pin("passkey", :down, "email"))
+  with_tool(() => {
+    expect run_command("--as-pins", input: sign_in_with([overtaken, kept])) == CommandResult {
+      stdout: pin_list([kept, pin("password", :down, "forgot")]),
+      stderr: not_saved(overtaken),
+    }
   })
 }
 
