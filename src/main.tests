@@ -553,8 +553,18 @@ fn checked_saved_run(controls: [Control], written: [Pin], two_way: Bool) -> Int 
   expect model.stranded(after) == model.stranded(one_way)
   expect reader.checked_report(outcome.stdout, controls, written, 0).1.rows == after.rows
   expect outcome.exit_code == if model.connects_all(after) { 0 } else { 1 }
-  to_save = reader.pins_to_save(outcome.stdout)
-  expect saved == CommandResult { ..outcome, stdout: "{json.encode(Saved { pins: to_save })}\n" }
+
+  // Each pin is saved, or else is named in a warning.
+  rows = reader.changed_links(outcome.stdout)
+  left_out = written.filter(pin => {
+    not reader.is_in_force(ids, pin)
+      and rows.any(row => row.from == pin.from and row.arrow == pin.arrow)
+  })
+
+  to_save = written.filter(pin => not left_out.has(pin)) + rows
+  warnings = left_out.map(pin => not_saved(pin)).join("")
+  expect saved
+    == CommandResult { ..outcome, stdout: pin_list(to_save), stderr: warnings + outcome.stderr }
 
   if saved.exit_code == 0 {
     again = run_pinned("", controls, saved.stdout)

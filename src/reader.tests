@@ -68,7 +68,7 @@ fn changes_section(ids: [Text], pins: Pins, before: Links, after: Links) -> Line
   section("Changed links", "control arrow old new", rows)
 }
 
-fn is_in_force(ids: [Text], pin: Pin) -> Bool {
+pub fn is_in_force(ids: [Text], pin: Pin) -> Bool {
   ids.has(pin.from) and (ids.has(pin.to) or pin.to == "(none)")
 }
 
@@ -108,10 +108,9 @@ pub fn check_refusal(printed: Str, ids: [Text], rects: [Rect], pins: Pins, outco
     == [section("Pins in the way", "control arrow pinned unreached", rows)]
 }
 
-// The pins that the report's tables of pinned and changed links add up to.
-pub fn pins_to_save(report: Str) -> List<Pin> {
-  tables =
-    sections_of(report).filter(lines => lines[0] == "Pinned links" or lines[0] == "Changed links")
+// The rows of the report's "Changed links", as pins.
+pub fn changed_links(report: Str) -> List<Pin> {
+  tables = sections_of(report).filter(lines => lines[0] == "Changed links")
   tables.flat_map(lines => lines[2..].map(line => {
     [from, arrow, _, to] = line.words().list() else panic("a row has four cells")
     Pin { from, arrow: Direction.from_name(arrow) else panic("it's an arrow"), to }

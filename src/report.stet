@@ -136,6 +136,11 @@ pub fn Report.render_as_pins(self) -> Text { "{json.encode(PinList { pins: @as_p
 fn Report.as_pins(self) -> List<Pin> {
   claim @is_saved_by(result)
 
+  // A pin that's set aside only gives way to another on the same arrow.
+  claim every pin in @layout.set_aside {
+    any saved in result { saved.from == pin.from and saved.arrow == pin.arrow }
+  }
+
   (@layout.pins.keys() + @changed_arrows()).map(((from, arrow)) => Pin {
     from: @name(from),
     arrow,
