@@ -24,6 +24,7 @@
     differs is a return link. Without it, no return link is made.
 12. Ending a detour loses no trip, moves no pin and makes no new detour. A layout with no detour
     keeps its links.
+13. Each of my pins is in the saved list, or is named in a warning.
 
 ## Other rules
 - B is *clear* to the right of A if B's center is past A's right edge and A's center is short of B's
@@ -76,6 +77,8 @@
   set aside. They and "Pins in the way" follow the order of the pins in the file.
 - `--as-pins` changes no exit code and no refusal, so `--from` is still checked, and refused pins
   still print their table.
+- A return link is a changed link, so it also takes the place of a set-aside pin in the saved list.
+  Warnings come one to a line, in the order of the pins, and only with a saved list.
 - A changed link is a *detour* if its old target is more than 10 presses from its control. Once the
   links are chosen and the pins are judged, each detour gets one turn, in the order of "Changed
   links". If it's still one, it gets the cheapest single change to any unpinned arrow that ends it

@@ -76,7 +76,7 @@ pub spec fn Pin.means(
   }
 }
 
-spec fn Pin.is_in_force(self, disabled: [Control]) -> Bool {
+pub spec fn Pin.is_in_force(self, disabled: [Control]) -> Bool {
   every control in disabled { control.id != @from and control.id != @to }
 }
 
@@ -102,7 +102,8 @@ pub spec fn are_as_written(
 pub type Layout {
   pub readonly enabled: List<Control>,
   pub readonly disabled: List<Control>,
-  pub readonly pins: Pins,  // Those that are in force.
+  pub readonly written: List<Pin>,  // All the pins, in the file's order.
+  pub readonly pins: Pins,          // Those that are in force.
   pub readonly set_aside: List<Pin>,
 }
   claim every control in @enabled { not control.disabled }
@@ -117,6 +118,7 @@ pub type Layout {
   }
 
   claim lie_their_way(@pins, @enabled)
+  claim are_as_written(@pins, @written, @enabled, @disabled)
 
 spec fn lie_their_way(pins: Pins, enabled: [Control]) -> Bool {
   every (from, direction), target in pins {
@@ -238,16 +240,14 @@ pub fn Layout.of(controls: [Control], written: [Pin]) -> Layout {
       and result.disabled == controls.filter(control => control.disabled)
   }
 
-  claim if succeeds {
-    are_as_written(result.pins, written, result.enabled, result.disabled)
-  }
+  claim if succeeds { result.written == written }
 
   check_unique(controls)
   check_clear(controls)
   enabled = controls.filter(control => not control.disabled)
   disabled = controls.filter(control => control.disabled)
   (pins, set_aside) = place_pins(written, enabled, disabled)
-  Layout { enabled, disabled, pins, set_aside }
+  Layout { enabled, disabled, written, pins, set_aside }
 }
 
 data LayoutFile is Json { controls: List<Control>, pins: List<Pin> = [] }

@@ -4,7 +4,7 @@
 import cli
 import io
 import json
-import ./layout { BadPin, DuplicateId, Layout, UnclearId, centers_differ }
+import ./layout { BadPin, DuplicateId, Layout, Pin, UnclearId, centers_differ }
 import ./links { WrongLink }
 import ./old_focus { BadAnswer }
 import ./report { Refusal, Report }
@@ -83,6 +83,13 @@ fn make_report(layout: Layout, two_way: Bool) -> Report {
   }
 }
 
+fn warn_not_saved(pin: Pin) {
+  var line: LogLine =
+    "arrows: warning: the {pin.arrow} pin from {pin.from} to {pin.to} isn't saved,"
+  line.add(" since it's set aside and that arrow has changed")
+  Log.line(line)
+}
+
 fn output_of(report: Report, start: Size?, as_pins: Bool) -> Text {
   claim as_pins
     or any Report.render(rendered, _) returned text { rendered == report and result == text }
@@ -90,7 +97,21 @@ fn output_of(report: Report, start: Size?, as_pins: Bool) -> Text {
   claim not as_pins
     or any Report.render_as_pins(rendered) returned text { rendered == report and result == text }
 
-  if as_pins { report.render_as_pins() } else { report.render(start) }
+  // `Report.as_pins` saves every pin that isn't replaced, so none is lost without a warning.
+  claim not as_pins or every written in report.layout.written {
+    if report.is_replaced(written) { warn_not_saved(pin: written) called }
+  }
+
+  if not as_pins { return report.render(start) }
+
+  (_, replaced) = report.split_pins()
+  for at, pin in replaced {
+    invariant every earlier in 0..at { warn_not_saved(pin: replaced[earlier]) called }
+
+    warn_not_saved(pin)
+  }
+
+  report.render_as_pins()
 }
 
 // Returns whether the new links connect everything.

@@ -1,7 +1,7 @@
 // These tests run the real main, with the real Rust module, on a simulated machine.
 import server/scenarios { CommandResult, run_command, start_command, write_file }
 import ./geometry { Direction, Rect }
-import ./layout { Control, Pin }
+import ./layout { Control }
 import ./links { Links, Neighbors }
 import ./model
 import ./old_focus { OldFocus }

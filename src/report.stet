@@ -3,7 +3,7 @@ import json { Json }
 import unicode { Align }
 import ./detours { has_no_detour, makes_no_detour, most_presses, with_detours_ended }
 import ./geometry { Direction }
-import ./layout { Layout, Pin, are_as_written, centers_differ, no_link }
+import ./layout { Layout, Pin, centers_differ, no_link }
 import ./links { Links }
 import ./obstacles { Obstacle, loses_a_trip, obstacles }
 import ./old_focus { OldFocus, old_links }
@@ -133,25 +133,46 @@ data PinList is Json { pins: List<Pin> }
 // One line of JSON. With those as its pins, the layout gets the same links with nothing changed.
 pub fn Report.render_as_pins(self) -> Text { "{json.encode(PinList { pins: @as_pins() })}\n" }
 
+// The layout's pins, and then the changed links.
 fn Report.as_pins(self) -> List<Pin> {
   claim @is_saved_by(result)
+  claim every pin in @layout.written { result.has(pin) or @is_replaced(pin) }
 
-  // A pin that's set aside only gives way to another on the same arrow.
-  claim every pin in @layout.set_aside {
-    any saved in result { saved.from == pin.from and saved.arrow == pin.arrow }
-  }
+  changed = @changed_arrows()
+    .map(((from, arrow)) => Pin { from: @name(from), arrow, to: @name(@after.target(from, arrow)) })
 
-  (@layout.pins.keys() + @changed_arrows()).map(((from, arrow)) => Pin {
-    from: @name(from),
-    arrow,
-    to: @name(@after.target(from, arrow)),
-  })
+  @split_pins().0 + changed
 }
 
-// Each of these pins gives a new link, and there's one for each arrow that's pinned or has changed.
+// An arrow can't be pinned twice, so a pin that's set aside can't be saved if its arrow has
+// changed.
+pub spec fn Report.is_replaced(self, pin: Pin) -> Bool {
+  opaque
+  any from, control in @layout.enabled {
+    control.id == pin.from and @after.target(from, pin.arrow) != @pinned.target(from, pin.arrow)
+  }
+}
+
+// The layout's pins that can be saved, and those that can't, each in the file's order.
+pub fn Report.split_pins(self) -> (List<Pin>, List<Pin>) {
+  claim every pin in result.0 { @layout.written.has(pin) }
+  claim every pin in @layout.written {
+    if @is_replaced(pin) { result.1.has(pin) } else { result.0.has(pin) }
+  }
+
+  changed = Set.of(@changed_arrows().map(((from, arrow)) => (@name(from), arrow)))
+  (
+    @layout.written.filter(pin => not changed.has((pin.from, pin.arrow))),
+    @layout.written.filter(pin => changed.has((pin.from, pin.arrow))),
+  )
+}
+
+// Each of these pins is set aside or gives a new link, and there's one for each arrow that's pinned
+// or has changed.
 spec fn Report.is_saved_by(self, saved: [Pin]) -> Bool {
   (every pin in saved {
-    any from in 0..@after.count() { @is_link(pin, from, pin.arrow) }
+    not pin.is_in_force(@layout.disabled)
+      or any from in 0..@after.count() { @is_link(pin, from, pin.arrow) }
   })
     and every from in 0..@after.count() {
       every key: Direction {
@@ -171,7 +192,7 @@ spec fn Report.is_link(self, pin: Pin, from: Size, key: Direction) -> Bool {
 pub proof fn saved_pins_give_the_same_links(first: Report, saved: [Pin], again: Report) {
   require first.is_saved_by(saved), is_connected(first.after)
   require again.layout.enabled == first.layout.enabled, again.before == first.before
-  require are_as_written(again.layout.pins, saved, again.layout.enabled, again.layout.disabled)
+  require again.layout.written == saved
   claim again.after == first.after and again.changes_section().rows.is_empty()
 
   prove every from in 0..first.after.count() {
