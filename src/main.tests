@@ -127,7 +127,9 @@ test "bad input is refused with a reason" with scenarios {
     expect run_command("", input: sign_in.replace("forgot", "email"))
       == refusal("two controls have the id email")
     expect run_command("", input: sign_in.replace("forgot", "passkey "))
-      == refusal("the id passkey would be mistaken for another, or for no link")
+      == refusal(`the ids "passkey " and passkey would print alike`)
+    expect run_command("", input: sign_in.replace("forgot", "(none) "))
+      == refusal(`the id "(none) " would be mistaken for another, or for no link`)
     expect run_command("", input: sign_in.replace("100", "0"))
       == refusal(`"controls[2].width": must be at least 1`)
   })
@@ -136,7 +138,28 @@ test "bad input is refused with a reason" with scenarios {
 test "an id that hides a zero-width space can't pass for a disabled control's" with scenarios {
   with_tool(() => {
     expect run_command("", input: sign_in.replace("forgot", "passkey\u{200b}"))
-      == refusal("the id passkey would be mistaken for another, or for no link")
+      == refusal("the ids \"passkey\u{200b}\" and passkey would print alike")
+  })
+}
+
+fn run_with_ids(ids: [Str]) -> CommandResult {
+  controls = List.filled_by(ids.size, at => {
+    Control { id: ids[at], x: 0, y: i32(40 * at), width: 100, height: 30 }
+  })
+
+  run_pinned("", controls, pin_list([]))
+}
+
+test "an id with two spaces in a row can't pass for two columns" with scenarios {
+  with_tool(() => {
+    expect run_with_ids(["x", "a  b", "b"])
+      == refusal(`the id "a  b" has spaces in a row, so it would read as two columns`)
+  })
+}
+
+test "an id with a space after it is named, and not just the one that it's like" with scenarios {
+  with_tool(() => {
+    expect run_with_ids(["save ", "save"]) == refusal(`the ids "save " and save would print alike`)
   })
 }
 
