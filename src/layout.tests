@@ -69,6 +69,36 @@ test "nor does the way that an accented letter is encoded" {
   }
 }
 
+test "an id is refused just if it prints with spaces in a row, of any kind, between other characters" {
+  // Each of these is a piece of an id, and then what a reader sees of it.
+  pieces = [
+    ("a", "a"),
+    (" ", " "),
+    ("\u{a0}", " "),
+    ("\u{200b}", ""),
+    ("\u{200e}", ""),
+    ("\t", "?"),
+  ]
+  for number in 0..pieces.size.pow(5) {
+    chosen = List.filled_by(5, at => pieces[number / pieces.size.pow(at) % pieces.size])
+    (id, seen) = (chosen.map(piece => piece.0).join(""), chosen.map(piece => piece.1).join(""))
+    if seen.is_blank() { continue }
+
+    columns = seen.split_text("  ").filter(column => not column.is_blank())
+    if columns.size > 1 {
+      expect with_ids(id, "b") fails UnclearId { .. }
+      expect with_ids("b", id) fails UnclearId { .. }
+    } else {
+      expect with_ids(id, "b") succeeds
+    }
+  }
+
+  for space in chars_with("Zs") {
+    expect with_ids("a{space}b", "b") succeeds
+    expect with_ids("a{space}\u{ad}{space}b", "b") fails UnclearId { .. }
+  }
+}
+
 test "a visible character always tells two ids apart" {
   for char in chars_with(each("Latin", "Arabic", "Mn", "P", "Emoji")) {
     if not unicode.is_default_ignorable(char) { expect with_ids("save{char}", "save") succeeds }

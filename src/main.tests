@@ -163,6 +163,19 @@ test "an id with a space after it is named, and not just the one that it's like"
   })
 }
 
+test "of any two ids that would print alike, both are named" with scenarios {
+  alike = ["é b", " é b", "é b ", "é\u{a0}b", "é b\u{200b}", "e\u{301} b"]
+  with_tool(() => {
+    for first in alike {
+      for second in alike {
+        if first == second { continue }
+        expect run_with_ids([first, "x", second])
+          == refusal("the ids \"{first}\" and \"{second}\" would print alike")
+      }
+    }
+  })
+}
+
 fn pin(from: Str, arrow: Direction, to: Str) -> Pin { Pin { from, arrow, to } }
 
 fn sign_in_with(pins: [Pin]) -> Text {
