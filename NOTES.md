@@ -59,7 +59,11 @@
 - It's also refused if an id would print as `(none)`, as nothing, or the same as another, as `save`
   does with a space after it. The report could then seem to link to a disabled control. Invisible
   characters, the kind of space and the way that an accent is encoded don't tell ids apart. Letters
-  of different alphabets do, even where they look alike.
+  of different alphabets do, even where they look alike. When two ids would print alike, the refusal
+  names both, in the file's order.
+- An id is refused, too, if it would print with two or more spaces in a row between other
+  characters, since it would read as two columns. The kind of space and invisible characters make no
+  difference here either.
 - A layout with no enabled control, or just one, counts as connected.
 - A pin names a control by its exact id. All three of its fields are required, and no other is
   allowed. `"pins": null` is refused.

@@ -131,8 +131,10 @@ spec fn lie_their_way(pins: Pins, enabled: [Control]) -> Bool {
 
 pub data DuplicateId { id: Text }
 
-// In the report, this id would look like another, like `no_link` or like nothing.
-pub data UnclearId { id: Text }
+// What an id would look like in the report.
+pub type Likeness = earlier_id(Text) | no_link_or_nothing | two_columns
+
+pub data UnclearId { id: Text, likeness: Likeness }
 
 // What a reader sees of an id. A table drops or replaces some characters, and its padding hides
 // spaces at either end. A screen hides others, and draws an accent alike however it's encoded.
@@ -168,11 +170,16 @@ fn check_clear(controls: [Control]) {
     every control in controls { control.id != no_link }
   }
 
-  var printed = Set<Text>.of(["", no_link])
+  var ids_by_name = Map<Text, Text>()
   for control in controls {
-    name = as_printed(control.id)
-    if control.id == no_link or printed.has(name) { fail UnclearId { id: control.id } }
-    printed.add(name)
+    (id, name) = (control.id, as_printed(control.id))
+    if id == no_link or name == no_link or name.is_empty() {
+      fail UnclearId { id, likeness: :no_link_or_nothing }
+    }
+
+    if name.contains("  ") { fail UnclearId { id, likeness: :two_columns } }
+    if ids_by_name.get(name) is some(other) { fail UnclearId { id, likeness: :earlier_id(other) } }
+    ids_by_name[name] = id
   }
 }
 

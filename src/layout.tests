@@ -82,7 +82,7 @@ test "an id is refused just if it prints with spaces in a row, of any kind, betw
   for number in 0..pieces.size.pow(5) {
     chosen = List.filled_by(5, at => pieces[number / pieces.size.pow(at) % pieces.size])
     (id, seen) = (chosen.map(piece => piece.0).join(""), chosen.map(piece => piece.1).join(""))
-    if seen.is_blank() { continue }
+    if id.is_blank() or seen.is_blank() { continue }  // Other tests show that these are refused.
 
     columns = seen.split_text("  ").filter(column => not column.is_blank())
     if columns.size > 1 {

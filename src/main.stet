@@ -23,6 +23,14 @@ Options is cli.Cli { file as "LAYOUT", from as "--from ID" }
 
 type Failure = bad_input(LogLine) | output_lost(LogLine) | bad_old_module(LogLine) | pins_refused
 
+fn unclear_id_text(unclear: UnclearId) -> LogLine {
+  match unclear.likeness {
+    :earlier_id(other) => "the ids {other} and {unclear.id} would print alike"
+    :no_link_or_nothing => "the id {unclear.id} would be mistaken for another, or for no link"
+    :two_columns => "the id {unclear.id} has spaces in a row, so it would read as two columns"
+  }
+}
+
 fn pin_fault_text(bad: BadPin) -> LogLine {
   match bad.fault {
     :unknown_id(id) => "no control has the id {id}"
@@ -37,7 +45,7 @@ fn read_layout(file: cli.FileOrDash?) -> Layout {
       io.Error(reason) => "{reason}"
       json.Error(reason) => "{reason}"
       DuplicateId(duplicate) => "two controls have the id {duplicate.id}"
-      UnclearId(unclear) => "the id {unclear.id} would be mistaken for another, or for no link"
+      UnclearId(unclear) => unclear_id_text(unclear)
       BadPin(bad) => "the {bad.pin.arrow} pin from {bad.pin.from}: {pin_fault_text(bad)}"
     })
   }

@@ -303,7 +303,7 @@ data Saved is json.Json { pins: List<Pin> }
 
 test "a saved id is the one that was given, however a table would show it" with scenarios {
   id = each(
-    " a  b ",
+    "  a b  ",
     "a\"\\/b",
     "a\n\t\u{1b}\u{0}\u{7f}\u{9b}",
     "e\u{301}\u{200b}\u{202e}\u{2028}",
