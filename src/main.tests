@@ -300,6 +300,7 @@ test "saving gives the same exit codes and refusals as the report" with scenario
 }
 
 data Saved is json.Json { pins: List<Pin> }
+data LayoutFile is json.Json { controls: List<Control>, pins: List<Pin> }
 
 test "a saved id is the one that was given, however a table would show it" with scenarios {
   id = each(
@@ -358,6 +359,27 @@ test "a return link that would strand a control is left out, and the other is ma
 test "a return link is made if another makes up for the link that it replaces" with scenarios {
   // Right from the tag was the only way to the clear button, until Right from the field led there.
   expect_two_way("tag")
+}
+
+test "a return link can connect the last stranded control, and the exit code is then 0"
+    with scenarios {
+  input = example("two-way-connects.json")
+  saved = pin_list([
+    pin("c", :down, "(none)"),
+    pin("d", :down, "a"),
+    pin("e", :up, "(none)"),
+    pin("a", :right, "e"),
+    pin("b", :up, "d"),
+    pin("e", :left, "a"),
+    pin("f", :down, "b"),
+  ])
+
+  file = json.decode_strict<LayoutFile>(input)
+  with_tool(() => {
+    expect run_command("--two-way --as-pins", input: input) == CommandResult { stdout: saved }
+    expect checked_saved_run(file.controls, file.pins, two_way: false) == 1
+    expect checked_saved_run(file.controls, file.pins, two_way: true) == 0
+  })
 }
 
 test "pins are refused with the same table under --two-way" with scenarios {
