@@ -95,4 +95,6 @@
   again until no more can be made.
 - The first row that wants an arrow is the only one that can have it, even if the arrow leads back
   to that row's control already, or its return link is left out.
-- `--two-way` changes no exit code and no refusal. Pins are judged before return links are made.
+- Exit code 0 or 1 always describes the links that are printed or saved. `--two-way` can turn 1 into
+  0, but never 0 into 1. It changes no refusal, since pins are judged before detours are ended and
+  return links are made.

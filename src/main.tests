@@ -608,7 +608,7 @@ fn checked_saved_run(controls: [Control], written: [Pin], two_way: Bool) -> Int 
 
   one_way = model.with_detours_ended(rects, pins, before, chosen, 10)
   after = if two_way { model.two_way(pins, before, one_way) } else { one_way }
-  expect model.stranded(after) == model.stranded(one_way)
+  expect not model.loses_a_trip(one_way, after)
   expect reader.checked_report(outcome.stdout, controls, written, 0).1.rows == after.rows
   expect outcome.exit_code == if model.connects_all(after) { 0 } else { 1 }
 

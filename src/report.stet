@@ -81,6 +81,12 @@ pub fn Report.of(layout: Layout, two_way: Bool) -> Report {
       }
   }
 
+  // So `two_way` never turns exit code 0 into 1, though it may turn 1 into 0.
+  claim if succeeds {
+    last with_detours_ended returned one_way
+      and if is_connected(one_way) { is_connected(result.after) }
+  }
+
   rects = layout.rects()
   before = old_links(rects)
   pinned = with_pins(before, layout.pins)
