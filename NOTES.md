@@ -1,9 +1,7 @@
 # Notes
 
 ## Open questions
-- Should a return link that would lose a trip be left out? `--two-way` was asked to make it "in
-  place of whatever that arrow did", but that arrow can be the only way to some control. Rules 3 and
-  5 come first, so for now it's left out, and the report doesn't say so.
+None.
 
 ## Rules that must always hold
 1. An arrow takes me to a control that lies in that direction.
@@ -90,6 +88,7 @@
 - Such a change costs what it adds to the score of its arrow's current link, and ties are as above.
   If it puts an arrow back to its old target, that arrow is no longer a changed link. A detour that
   was ended counts as new if a later change would bring it back.
+- A return link that would lose a trip is left out, and the report doesn't say so.
 - If the return links together lose no trip, all are made. Otherwise they're tried one at a time, in
   the order of their rows, and each is made if it loses none. Those that were passed over are tried
   again until no more can be made.

@@ -300,7 +300,7 @@ test "saving gives the same exit codes and refusals as the report" with scenario
 }
 
 data Saved is json.Json { pins: List<Pin> }
-data LayoutFile is json.Json { controls: List<Control>, pins: List<Pin> }
+data LayoutFile is json.Json { controls: List<Control>, pins: List<Pin> = [] }
 
 test "a saved id is the one that was given, however a table would show it" with scenarios {
   id = each(
@@ -354,6 +354,18 @@ test "a changed arrow is left alone, and the first row gets one that several wan
 test "a return link that would strand a control is left out, and the other is made" with scenarios {
   // Down from the title is the only way to the note, so it can't lead back to the photo.
   expect_two_way("left-out")
+}
+
+test "pinning both arrows insists on it, where pinning one would undo the other" with scenarios {
+  controls = json.decode_strict<LayoutFile>(example("two-way-left-out.json")).controls
+  (there, back) = (pin("photo", :up, "title"), pin("title", :down, "photo"))
+  with_tool(() => {
+    both = run_pinned("--two-way --as-pins", controls, pin_list([there, back]))
+    expect both.exit_code == 0 and json.decode_strict<Saved>(both.stdout).pins[..2] == [there, back]
+
+    one = run_pinned("--two-way --as-pins", controls, pin_list([back]))
+    expect one.exit_code == 0 and not json.decode_strict<Saved>(one.stdout).pins.has(there)
+  })
 }
 
 test "a return link is made if another makes up for the link that it replaces" with scenarios {
