@@ -90,6 +90,8 @@ pub fn Report.of(layout: Layout, two_way: Bool) -> Report {
   rects = layout.rects()
   before = old_links(rects)
   pinned = with_pins(before, layout.pins)
+  prove if layout.pins.is_empty() { pinned == before }
+
   chosen = rewire(rects, layout.pins, pinned)
   strands_needlessly = not survey.stranded(chosen).is_empty() and not layout.has_shared_center()
   if strands_needlessly or loses_a_trip(before, chosen) {
@@ -167,6 +169,8 @@ pub fn Report.split_pins(self) -> (List<Pin>, List<Pin>) {
   }
 
   changed = Set.of(@changed_arrows().map(((from, arrow)) => (@name(from), arrow)))
+  prove every pin in @layout.written { changed.has((pin.from, pin.arrow)) == @is_replaced(pin) }
+
   (
     @layout.written.filter(pin => not changed.has((pin.from, pin.arrow))),
     @layout.written.filter(pin => changed.has((pin.from, pin.arrow))),
@@ -199,7 +203,8 @@ pub proof fn saved_pins_give_the_same_links(first: Report, saved: [Pin], again: 
   require first.is_saved_by(saved), is_connected(first.after)
   require again.layout.enabled == first.layout.enabled, again.before == first.before
   require again.layout.written == saved
-  claim again.after == first.after and again.changes_section().rows.is_empty()
+  claim again.after == first.after
+  claim if again.changes_section() returns section { section.rows.is_empty() }
 
   prove every from in 0..first.after.count() {
     every key: Direction {
