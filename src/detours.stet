@@ -65,7 +65,6 @@ pub fn with_detours_ended(
   for (from, direction) in chosen.differences_from(start) {
     invariant links.point_true(rects) and obeys_pins(links, pins)
     invariant keeps_trips(chosen, links) and makes_no_detour(start, chosen, links, limit)
-    invariant if has_no_detour(start, chosen, limit) { links == chosen }
 
     if not is_detour(start, links, from, direction, limit) { continue }
     goal = start.target(from, direction) else panic("a detour has an old target")
@@ -123,10 +122,6 @@ fn shortcuts(
 
     before = presses else continue
     for direction in Direction.all {
-      invariant every change in changes {
-        is_allowed(rects, pins, change.from, change.direction, change.to)
-      }
-
       if pins.has((from, direction)) { continue }
 
       // Changing the only link to a control would lose a trip. On a pile, most arrows are like
@@ -195,10 +190,6 @@ fn makes_a_detour(
   former = links.target(control, arrow) else control  // An arrow with no link stays put.
   onward = presses_from(links, former, limit - 1)
   for from, presses in sources.presses_to(links, control, limit - 1) {
-    invariant every earlier in 0..from {
-      every key: Direction { not is_new_detour(start, links, trial, earlier, key, limit) }
-    }
-
     prove every key: Direction {
       if is_new_detour(start, links, trial, from, key, limit) {
         presses is some(before)

@@ -165,7 +165,6 @@ pub fn Sources.presses_to(self, links: Links, goal: Size, limit: Size) -> List<I
   var frontier: List<Size> = [goal]
   for count in 0..limit {
     invariant presses.size == @lists.size and presses[goal] == 0
-    invariant every at in frontier { at < presses.size and presses[at] == count }
     invariant every to, known in presses {
       if known is some(there) {
         there >= 0
@@ -251,7 +250,6 @@ pub fn presses_from(links: Links, start: Size, limit: Size? = none) -> List<Int?
   presses[start] = 0
   var frontier: List<Size> = [start], count = 0
   while not frontier.is_empty() and count != limit {
-    invariant if limit is some(most) { count <= most }
     invariant every at in frontier { at < presses.size and presses[at] == count }
     invariant every at, known in presses {
       if known is some(n) { n <= count and is_within(links, start, at, n) }
