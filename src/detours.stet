@@ -124,8 +124,7 @@ fn shortcuts(
     for direction in Direction.all {
       if pins.has((from, direction)) { continue }
 
-      // Changing the only link to a control would lose a trip. On a pile, most arrows are like
-      // that.
+      // Changing the only link to a control would lose a trip. That rules out most of a pile.
       if links.target(from, direction) is some(former) and sources.count(former) == 1 { continue }
 
       var targets = List<Size>()
