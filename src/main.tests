@@ -61,22 +61,22 @@ test "a button on a card is linked in the direction in which its center is furth
   expect_connected(each("card-corner", "card-bottom", "tile"))
 }
 
+test "a change that a later one makes needless is undone" with scenarios {
+  expect_connected("needless-change")
+}
+
+test "a risky change is kept once other changes win back what it cut off" with scenarios {
+  expect_connected("risky-change")
+}
+
 test "a clear button that's disabled, or connected already, gets no new link" with scenarios {
   expect_connected(each("search-disabled", "search-connected"))
 }
 
 test "keypresses can be counted from any enabled control" with scenarios {
   with_tool(() => {
-    expect run_command("--from register sign-in.json").stdout.contains("""
-      Keypresses
-        from register to    old  new
-        email                 3    3
-        password              2    2
-        forgot            never    3
-        sign-in               1    1
-        register              0    0
-      """)
-
+    expect run_command("--from register sign-in.json")
+      == CommandResult { stdout: example("sign-in-from-register.txt") }
     expect run_command("--from passkey sign-in.json")
       == refusal("--from: no enabled control has the id passkey")
   })
@@ -111,6 +111,10 @@ test "a screen with nothing enabled has nothing stranded" with scenarios {
     expect outcome.exit_code == 0 and outcome.stdout.starts_with("Links: none\n")
     expect outcome.stdout.ends_with("Disabled\n  a\n")
   })
+}
+
+test "with nothing enabled, the report still lists the pins that are set aside" with scenarios {
+  expect_connected("nothing-enabled")
 }
 
 test "an id can't send control characters to the terminal" with scenarios {
@@ -281,6 +285,16 @@ test "a pin that's set aside gives way to a change of its arrow, with a warning"
       stdout: pin_list([kept, pin("password", :down, "forgot")]),
       stderr: not_saved(overtaken),
     }
+  })
+}
+
+test "a pin that's set aside gives way to a return link, with a warning" with scenarios {
+  with_tool(() => {
+    expect run_command("--two-way --as-pins", input: example("search-set-aside.json"))
+      == CommandResult {
+        stdout: pin_list([pin("search", :right, "clear"), pin("clear", :left, "search")]),
+        stderr: not_saved(pin("clear", :left, "back")),
+      }
   })
 }
 
@@ -464,6 +478,30 @@ test "a detour is ended around a pin, and that change gets a return link" with s
   with_tool(() => {
     expect run_pinned("--two-way --as-pins", card_row(6), pin_list([veto]))
       == CommandResult { stdout: saved }
+  })
+}
+
+test "a detour is left if no single change ends it" with scenarios {
+  controls = List
+    .filled_by(16, at => i32(at))
+    .flat_map(
+      at => [
+        Control { id: "card{at}", x: 220 * at, y: 0, width: 200, height: 150 },
+        Control { id: "check{at}", x: 220 * at + 6, y: 6, width: 20, height: 20 },
+      ].list()
+    )
+
+  pins = [pin("check9", :right, "card10"), pin("card6", :down, "(none)")]
+  var saved = pins.list()
+  for at in 1..=11 {
+    if at == 9 { saved.push(pin("card9", :left, "card1")) }
+    if at == 11 { saved.push(pin("card11", :left, "check11")) }
+    saved.push(pin("check{at}", :left, "check{at - 1}"))
+  }
+
+  with_tool(() => {
+    expect run_pinned("--as-pins", controls, pin_list(pins))
+      == CommandResult { stdout: pin_list(saved) }
   })
 }
 
