@@ -1,8 +1,8 @@
 // Finds the best change to make to one control's arrows.
 //
 // A change is *useful* if it leads to a control that couldn't be reached from there before. It's
-// *safe* if the arrow's former target can still be reached afterward, for then every trip that used
-// that arrow has a detour.
+// *safe* if it leaves a *bypass*, which is some other way to the arrow's former target, for then
+// every trip that used that arrow can still be made.
 import ./geometry { Direction, Rect, lies_toward }
 import ./links { Links }
 import ./old_focus { Score, old_scores }
@@ -57,10 +57,10 @@ pub proof fn safe_change_keeps_trips(links: Links, from: Size, direction: Direct
   without_arrow = links.changed(from, direction, none)
   after = links.changed(from, direction, to)
   trips.reaches_itself(after, from)
-  trips.detour_keeps_trips(without_arrow, after, from, direction)
+  trips.bypass_keeps_trips(without_arrow, after, from, direction)
   trips.reaches_onward(after, from, from, direction)
   trips.trips_join(after, from, to, press(links, from, direction))
-  trips.detour_keeps_trips(links, after, from, direction)
+  trips.bypass_keeps_trips(links, after, from, direction)
 }
 
 // Of two changes that cost the same, the shorter jump is better, and then the earlier control's.

@@ -167,7 +167,7 @@ fn with_harmless_change(
   }
 
   former = links.target(change.from, change.direction) else change.from
-  proof trips.detour_keeps_trips(links, trial, change.from, change.direction)
+  proof trips.bypass_keeps_trips(links, trial, change.from, change.direction)
   if reached_from(trial, change.from)[former] { trial } else { none }
 }
 

@@ -21,7 +21,7 @@ pub fn loses_a_trip(before: Links, after: Links) -> Bool {
   }
 
   proof trips.each_press_is_a_trip(after)
-  proof trips.detours_keep_trips(before, after)
+  proof trips.bypasses_keep_trips(before, after)
   false
 }
 

@@ -105,7 +105,7 @@ pub fn with_return_links(pins: Pins, start: Links, one_way: Links) -> Links {
   with_all = with_pins(one_way, wanted)
   if not loses_a_trip(one_way, with_all) { return with_all }
 
-  // One that's made can give a detour to another that was passed over.
+  // One that's made can give a bypass to another that was passed over.
   var links = one_way
   loop {
     var has_added = false
@@ -138,7 +138,7 @@ fn with_harmless_link(links: Links, from: Size, direction: Direction, to: Size?)
 
   trial = (copy links).changed(from, direction, to)
   proof trips.each_press_is_a_trip(links)
-  proof trips.detour_keeps_trips(links, trial, from, direction)
+  proof trips.bypass_keeps_trips(links, trial, from, direction)
   if reached_from(trial, from)[former else from] { trial } else { none }
 }
 

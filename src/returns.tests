@@ -45,7 +45,7 @@ fn expect_made(start: [Link], changes: [Link], made: [Link]) {
   expect with_return_links(Pins(), linked(start), one_way) == one_way.plus(made)
 }
 
-test "a return link replaces an old link only if that has a detour" {
+test "a return link replaces an old link only if that has a bypass" {
   expect_made([(1, :left, 2), (0, :left, 2)], [(0, :right, 1)], [(1, :left, 0)])
   expect_made([(1, :left, 2)], [(0, :right, 1)], [])
 }
@@ -61,8 +61,8 @@ test "of two that can't both be made, the earlier change's is" {
   expect_made(start, [(0, :right, 2), (3, :right, 1)], [(2, :left, 0)])
 }
 
-test "one that was passed over is made once a later one gives it a detour" {
-  // The detour from 1 to 2 goes by 4 and 3. Nothing makes up for 6's link to 7.
+test "one that was passed over is made once a later one gives it a bypass" {
+  // The bypass from 1 to 2 goes by 4 and 3. Nothing makes up for 6's link to 7.
   start: List<Link> = [(1, :left, 2), (1, :down, 4), (3, :up, 2), (6, :left, 7)]
   changes: List<Link> = [(0, :right, 1), (3, :right, 4), (5, :right, 6)]
   expect_made(start, changes, [(1, :left, 0), (4, :left, 3)])

@@ -188,6 +188,6 @@ fn with_old_link(before: Links, links: Links, from: Size, direction: Direction) 
   if original == present { return none }
 
   undone = (copy links).changed(from, direction, original)
-  proof trips.detour_keeps_trips(links, undone, from, direction)
+  proof trips.bypass_keeps_trips(links, undone, from, direction)
   if reached_from(undone, from)[present] { undone } else { none }
 }

@@ -124,39 +124,39 @@ pub spec fn same_but_for(before: Links, after: Links, control: Size, arrow: Dire
   }
 }
 
-// Each single press in `before` can be matched by some trip in `after`.
-pub spec fn has_detours(before: Links, after: Links) -> Bool {
+// Each single press in `before` has a *bypass*: some trip in `after` that ends at the same control.
+pub spec fn has_bypasses(before: Links, after: Links) -> Bool {
   after.count() == before.count() and every from in 0..before.count() {
     every key: Direction { reaches(after, from, press(before, from, key)) }
   }
 }
 
-proof fn keys_take_detours(before: Links, after: Links, from: Size, keys: [Direction]) {
-  require has_detours(before, after), from < before.count()
+proof fn keys_take_bypasses(before: Links, after: Links, from: Size, keys: [Direction]) {
+  require has_bypasses(before, after), from < before.count()
   claim reaches(after, from, press_all(before, from, keys))
 
   reaches_itself(after, from)
   if keys.last() is some(last) {
     earlier = keys[..keys.size - 1]
     via = press_all(before, from, earlier)
-    keys_take_detours(before, after, from, earlier)
+    keys_take_bypasses(before, after, from, earlier)
     trips_join(after, from, via, press(before, via, last))
   }
 }
 
-pub proof fn detours_keep_trips(before: Links, after: Links) {
-  require has_detours(before, after)
+pub proof fn bypasses_keep_trips(before: Links, after: Links) {
+  require has_bypasses(before, after)
   claim keeps_trips(before, after)
 
   prove every from in 0..before.count() {
     every trip: Trip { reaches(after, from, press_all(before, from, trip.keys)) }
   } by {
-    keys_take_detours(before, after, from, trip.keys)
+    keys_take_bypasses(before, after, from, trip.keys)
   }
 }
 
 pub proof fn each_press_is_a_trip(links: Links) {
-  claim has_detours(links, links)
+  claim has_bypasses(links, links)
 
   prove every from in 0..links.count() {
     every key: Direction { reaches(links, from, press(links, from, key)) }
@@ -165,13 +165,13 @@ pub proof fn each_press_is_a_trip(links: Links) {
   }
 }
 
-// A change to one arrow loses no trip if there's a detour to that arrow's former target.
-pub proof fn detour_keeps_trips(before: Links, after: Links, control: Size, arrow: Direction) {
+// A change to one arrow loses no trip if there's a bypass to that arrow's former target.
+pub proof fn bypass_keeps_trips(before: Links, after: Links, control: Size, arrow: Direction) {
   require same_but_for(before, after, control, arrow)
   claim if reaches(after, control, press(before, control, arrow)) { keeps_trips(before, after) }
 
   each_press_is_a_trip(after)
-  if reaches(after, control, press(before, control, arrow)) { detours_keep_trips(before, after) }
+  if reaches(after, control, press(before, control, arrow)) { bypasses_keep_trips(before, after) }
 }
 
 pub proof fn within_one_more(links: Links, from: Size, via: Size, key: Direction, presses: Int) {

@@ -2,15 +2,15 @@
 //
 // *Twins* have the same rectangle, the same links and the same arrows pinned. None lies in a
 // direction from another, so the same changes are useful to each, at the same cost. They only
-// differ in that a change isn't safe for a twin whose own arrow is needed for the detour. No detour
+// differ in that a change isn't safe for a twin whose own arrow is needed for the bypass. No bypass
 // needs a twin that has no way in, so that one's best change is the best for all that aren't on its
-// detour.
+// bypass.
 import ./changes { Change, best_change }
 import ./geometry { Rect }
 import ./links { Links, Neighbors }
 import ./pins { Pins }
 
-data Answer { change: Change?, detour: List<Int> }
+data Answer { change: Change?, bypass: List<Int> }
 
 // The first twin to be asked may be the only one, so an answer is sought when a second is.
 type Knowledge = asked_once | answer(Answer) | all_have_a_way_in
@@ -32,7 +32,7 @@ pub fn Twins.offer(edit self, rects: [Rect], pins: Pins, links: Links, from: Siz
 
   if known is :asked_once { known = ask_twin(rects, pins, links, from) }
   :answer(answer) = known else return :unknown
-  if answer.detour.has(from) { return :unknown }
+  if answer.bypass.has(from) { return :unknown }
   :same_as_twin(answer.change.map(change => Change { ..change, from }))
 }
 
@@ -60,12 +60,12 @@ fn twin_with_no_way_in(rects: [Rect], pins: Pins, links: Links, control: Size) -
 fn ask_twin(rects: [Rect], pins: Pins, links: Links, from: Size) -> Knowledge {
   twin = twin_with_no_way_in(rects, pins, links, from) else return :all_have_a_way_in
   change = best_change(rects, pins, links, twin)
-  :answer(Answer { change, detour: change.map(best => detour_after(links, best)) else [] })
+  :answer(Answer { change, bypass: change.map(best => bypass_after(links, best)) else [] })
 }
 
 // The controls on a trip to the arrow's former target, once this safe change is made.
-fn detour_after(links: Links, change: Change) -> List<Int> {
+fn bypass_after(links: Links, change: Change) -> List<Int> {
   former = links.target(change.from, change.direction) else return []
   after = links.changed(change.from, change.direction, change.to).graph()
-  after.shortest_path(change.from, at => at == former) else panic("a safe change has a detour")
+  after.shortest_path(change.from, at => at == former) else panic("a safe change has a bypass")
 }

@@ -2,7 +2,7 @@ import random
 import ./model
 import ./screens { random_pins, rect, repeated_rects, with_random_change }
 
-test "a twin that the detour goes through has to answer for itself" {
+test "a twin that the bypass goes through has to answer for itself" {
   // The third control could lead to the fifth, since the second would still lead to the fourth.
   rects = List.filled(3, rect(0, 0, 10, 10)) + List.filled(2, rect(20, 0, 10, 10))
   rows = List.filled(3, Neighbors { right: 3 }) + [Neighbors {}, Neighbors { left: 1 }]

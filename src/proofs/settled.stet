@@ -226,9 +226,9 @@ proof fn one_arrow_is_free(
   trips.reaches_onward(links, hub, far, first)
   trips.trips_join(without_first, far, hub, press(links, far, first))
 
-  // Likewise, the detour for the second arrow goes by way of the hub.
+  // Likewise, the bypass for the second arrow goes by way of the hub.
   trips.reaches_onward(links, hub, far, second)
-  trips.trips_join(without_second, far, hub, press(links, far, second))  // That's the detour.
+  trips.trips_join(without_second, far, hub, press(links, far, second))  // That's the bypass.
 }
 
 proof fn farthest_reaches(
