@@ -1,7 +1,7 @@
 // Ends detours. A changed link is a *detour* if its old target is now more than `limit` presses
 // from its control.
 //
-// `start` has the old links with the pins in, so a pinned arrow never counts as changed.
+// `pinned` has the old links with the pins in, so a pinned arrow never counts as changed.
 import ./changes { Change, is_allowed, is_cheaper, priced }
 import ./geometry { Direction, Rect, lies_toward }
 import ./links { Links }
@@ -14,64 +14,64 @@ pub const most_presses = 10
 
 pub type Limit = Size where it >= 1
 
-spec fn is_too_far(start: Links, links: Links, from: Size, key: Direction, limit: Int) -> Bool {
-  from < start.count()
-    and start.target(from, key) is some(goal)
+spec fn is_too_far(pinned: Links, links: Links, from: Size, key: Direction, limit: Int) -> Bool {
+  from < pinned.count()
+    and pinned.target(from, key) is some(goal)
     and not is_within(links, from, goal, limit)
 }
 
 spec fn is_new_detour(
-  start: Links,
+  pinned: Links,
   before: Links,
   after: Links,
   from: Size,
   key: Direction,
   limit: Int,
 ) -> Bool {
-  is_too_far(start, after, from, key, limit) and not is_too_far(start, before, from, key, limit)
+  is_too_far(pinned, after, from, key, limit) and not is_too_far(pinned, before, from, key, limit)
 }
 
-pub spec fn has_no_detour(start: Links, links: Links, limit: Int) -> Bool {
+pub spec fn has_no_detour(pinned: Links, links: Links, limit: Int) -> Bool {
   opaque
-  every from in 0..start.count() {
-    every key: Direction { not is_too_far(start, links, from, key, limit) }
+  every from in 0..pinned.count() {
+    every key: Direction { not is_too_far(pinned, links, from, key, limit) }
   }
 }
 
-pub spec fn makes_no_detour(start: Links, before: Links, after: Links, limit: Int) -> Bool {
+pub spec fn makes_no_detour(pinned: Links, before: Links, after: Links, limit: Int) -> Bool {
   opaque
-  every from in 0..start.count() {
-    every key: Direction { not is_new_detour(start, before, after, from, key, limit) }
+  every from in 0..pinned.count() {
+    every key: Direction { not is_new_detour(pinned, before, after, from, key, limit) }
   }
 }
 
 pub fn with_detours_ended(
   rects: [Rect],
   pins: Pins,
-  start: Links,
+  pinned: Links,
   chosen: Links,
   limit: Limit,
 ) -> Links {
-  proved require start.count() == rects.size, chosen.point_true(rects), obeys_pins(chosen, pins)
+  proved require pinned.count() == rects.size, chosen.point_true(rects), obeys_pins(chosen, pins)
   claim if succeeds { result.point_true(rects) and obeys_pins(result, pins) }
   claim if succeeds {
-    keeps_trips(chosen, result) and makes_no_detour(start, chosen, result, limit)
+    keeps_trips(chosen, result) and makes_no_detour(pinned, chosen, result, limit)
   }
 
-  claim if succeeds and has_no_detour(start, chosen, limit) { result == chosen }
-  claim if succeeds and chosen == start { result == chosen }
+  claim if succeeds and has_no_detour(pinned, chosen, limit) { result == chosen }
+  claim if succeeds and chosen == pinned { result == chosen }
 
   var links = chosen
-  for (from, direction) in chosen.differences_from(start) {
+  for (from, direction) in chosen.differences_from(pinned) {
     invariant links.point_true(rects) and obeys_pins(links, pins)
-    invariant keeps_trips(chosen, links) and makes_no_detour(start, chosen, links, limit)
+    invariant keeps_trips(chosen, links) and makes_no_detour(pinned, chosen, links, limit)
 
-    if not is_detour(start, links, from, direction, limit) { continue }
-    goal = start.target(from, direction) else panic("a detour has an old target")
+    if not is_detour(pinned, links, from, direction, limit) { continue }
+    goal = pinned.target(from, direction) else panic("a detour has an old target")
 
     sources = Sources.of(links)
     for change in shortcuts(rects, pins, links, sources, from, goal, limit) {
-      links = with_harmless_change(start, links, sources, change, limit) else continue
+      links = with_harmless_change(pinned, links, sources, change, limit) else continue
       break
     }
   }
@@ -79,11 +79,11 @@ pub fn with_detours_ended(
   links
 }
 
-fn is_detour(start: Links, links: Links, from: Size, direction: Direction, limit: Limit) -> Bool {
-  require start.count() == links.count()
-  claim result == is_too_far(start, links, from, direction, limit)
+fn is_detour(pinned: Links, links: Links, from: Size, direction: Direction, limit: Limit) -> Bool {
+  require pinned.count() == links.count()
+  claim result == is_too_far(pinned, links, from, direction, limit)
 
-  goal = start.target(from, direction) else return false
+  goal = pinned.target(from, direction) else return false
   prove press_all(links, from, Trip { keys: [direction] }.keys) == press(links, from, direction)
   links.target(from, direction) != goal and presses_from(links, from, limit)[goal] is none
 }
@@ -111,7 +111,7 @@ fn shortcuts(
 
   var near_goal = List<(Size, Int)>()
   for to, presses in sources.presses_to(links, goal, limit - 1) {
-    if presses is some(after) { near_goal.push((to, after)) }
+    if presses is some(rest) { near_goal.push((to, rest)) }
   }
 
   var changes = List<Change>()
@@ -120,7 +120,7 @@ fn shortcuts(
       is_allowed(rects, pins, change.from, change.direction, change.to)
     }
 
-    before = presses else continue
+    so_far = presses else continue
     for direction in Direction.all {
       if pins.has((from, direction)) { continue }
 
@@ -128,12 +128,12 @@ fn shortcuts(
       if links.target(from, direction) is some(former) and sources.count(former) == 1 { continue }
 
       var targets = List<Size>()
-      for (to, after) in near_goal {
+      for (to, rest) in near_goal {
         invariant every target in targets {
           target < rects.size and lies_toward(rects[from], direction, rects[target])
         }
 
-        if before + 1 + after <= limit and lies_toward(rects[from], direction, rects[to]) {
+        if so_far + 1 + rest <= limit and lies_toward(rects[from], direction, rects[to]) {
           targets.push(to)
         }
       }
@@ -148,21 +148,21 @@ fn shortcuts(
 
 // The links with this change made, or none if it would lose a trip or make a new detour.
 fn with_harmless_change(
-  start: Links,
+  pinned: Links,
   links: Links,
   sources: Sources,
   change: Change,
   limit: Limit,
 ) -> Links? {
-  proved require start.count() == links.count(), sources.are_of(links)
+  proved require pinned.count() == links.count(), sources.are_of(links)
   claim if result is some(trial) {
     trial == links.changed(change.from, change.direction, change.to)
       and keeps_trips(links, trial)
-      and makes_no_detour(start, links, trial, limit)
+      and makes_no_detour(pinned, links, trial, limit)
   }
 
   trial = (copy links).changed(change.from, change.direction, change.to)
-  if makes_a_detour(start, links, sources, trial, change.from, change.direction, limit) {
+  if makes_a_detour(pinned, links, sources, trial, change.from, change.direction, limit) {
     return none
   }
 
@@ -174,7 +174,7 @@ fn with_harmless_change(
 // `trial` differs from `links` in just this arrow of `control`. So a new detour can only come of a
 // trip that was within the limit by way of that arrow.
 fn makes_a_detour(
-  start: Links,
+  pinned: Links,
   links: Links,
   sources: Sources,
   trial: Links,
@@ -182,29 +182,29 @@ fn makes_a_detour(
   arrow: Direction,
   limit: Limit,
 ) -> Bool {
-  proved require start.count() == links.count(), sources.are_of(links)
+  proved require pinned.count() == links.count(), sources.are_of(links)
   proved require same_but_for(links, trial, control, arrow)
-  claim result or makes_no_detour(start, links, trial, limit)
+  claim result or makes_no_detour(pinned, links, trial, limit)
 
   former = links.target(control, arrow) else control  // An arrow with no link stays put.
   onward = presses_from(links, former, limit - 1)
   for from, presses in sources.presses_to(links, control, limit - 1) {
     prove every key: Direction {
-      if is_new_detour(start, links, trial, from, key, limit) {
-        presses is some(before)
-          and start.target(from, key) is some(goal)
-          and onward[goal] is some(after)
-          and before + 1 + after <= limit
+      if is_new_detour(pinned, links, trial, from, key, limit) {
+        presses is some(so_far)
+          and pinned.target(from, key) is some(goal)
+          and onward[goal] is some(rest)
+          and so_far + 1 + rest <= limit
       }
     } by {
       trips.change_spares_trips(links, trial, control, arrow, from, presses else limit, limit)
     }
 
-    before = presses else continue
+    so_far = presses else continue
     for direction in Direction.all {
-      goal = start.target(from, direction) else continue
-      after = onward[goal] else continue
-      if before + 1 + after <= limit and is_detour(start, trial, from, direction, limit) {
+      goal = pinned.target(from, direction) else continue
+      rest = onward[goal] else continue
+      if so_far + 1 + rest <= limit and is_detour(pinned, trial, from, direction, limit) {
         return true
       }
     }

@@ -16,10 +16,10 @@ test "with any limit, detours are ended by the model's changes, or left as it le
     ] {
       before = if seed % 5 == 0 { thinned(old_links(rects), u64(seed)) } else { old_links(rects) }
       pins = if seed % 4 == 0 { random_pins(rects, before, u64(seed)) } else { Pins() }
-      start = with_pins(before, pins)
-      chosen = rewire(rects, pins, start)
+      pinned = with_pins(before, pins)
+      chosen = rewire(rects, pins, pinned)
       for limit in 1..=4 {
-        links = with_detours_ended(rects, pins, start, chosen, limit)
+        links = with_detours_ended(rects, pins, pinned, chosen, limit)
         expect links == model.with_detours_ended(rects, pins, before, chosen, limit)
         if links != chosen { ended += 1 }
         if not model.detours(pins, before, links, limit).is_empty() { left += 1 }

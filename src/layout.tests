@@ -3,7 +3,7 @@ const undo = `{"id": "undo", "x": 40, "y": 2, "width": 30, "height": 10, "disabl
 
 fn parse_controls(controls: Str) -> Layout { Layout.parse(`{"controls": [` + controls + `]}`) }
 
-test "disabled controls are set aside" {
+test "disabled controls are kept apart from the enabled ones" {
   layout = parse_controls("{undo}, {save}")
   expect layout.rects() == [Rect { x: -5, y: 2, width: 30, height: 10 }]
   expect layout.disabled.map(control => control.id) == ["undo"]

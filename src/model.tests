@@ -193,8 +193,8 @@ pub fn offers(rects: [Rect], pins: Pins, links: Links) -> List<Change> {
   changes.filter_map(change => change).sorted_by(rank)
 }
 
-fn after_safe_changes(rects: [Rect], pins: Pins, take start: Links) -> Links {
-  var links = start, waiting = offers(rects, pins, links)
+fn after_safe_changes(rects: [Rect], pins: Pins, take initial: Links) -> Links {
+  var links = initial, waiting = offers(rects, pins, links)
   while not waiting.is_empty() {
     offer = waiting.remove(0)
     if best_change(rects, pins, links, offer.from) is some(change) {
@@ -338,14 +338,14 @@ pub fn two_way(pins: Pins, before: Links, one_way: Links) -> Links {
 pub fn obstacles(rects: [Rect], pins: Pins, links: Links) -> List<Obstacle> {
   presses = all_presses(links)
   var found = List<Obstacle>()
-  for (from, direction), pinned in pins {
+  for (from, direction), target in pins {
     scores = List.filled_by(rects.size, to => {
       if presses[from][to] is none { score(rects[from], direction, rects[to]) } else { none }
     })
 
     lowest = scores.filter_map(known => known).min() else continue
     unreached = scores.find(lowest) else panic("it's one of them")
-    found.push(Obstacle { from, direction, pinned, unreached })
+    found.push(Obstacle { from, direction, target, unreached })
   }
 
   found

@@ -27,7 +27,7 @@ pub fn loses_a_trip(before: Links, after: Links) -> Bool {
 
 // A pin that faces controls that can't be reached from its own. `unreached` has the lowest score of
 // those, and is the earliest on a tie.
-pub data Obstacle { from: Size, direction: Direction, pinned: Size?, unreached: Size }
+pub data Obstacle { from: Size, direction: Direction, target: Size?, unreached: Size }
 
 // In the order of the pins.
 pub fn obstacles(rects: [Rect], pins: Pins, links: Links) -> List<Obstacle> {
@@ -50,10 +50,10 @@ pub fn obstacles(rects: [Rect], pins: Pins, links: Links) -> List<Obstacle> {
   }
 
   var found = List<Obstacle>()
-  for (from, direction), pinned in pins {
+  for (from, direction), target in pins {
     useful = useful_changes(rects, links, from, direction, reached_from(links, from))
     if useful.first() is some(change) {
-      found.push(Obstacle { from, direction, pinned, unreached: change.to })
+      found.push(Obstacle { from, direction, target, unreached: change.to })
     }
   }
 

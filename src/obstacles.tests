@@ -7,8 +7,8 @@ import ./screens { piled_rects, random_pins, rect, sign_in, stacked_rects, with_
 test "only a pin that faces an unreached control is in the way" {
   pins = Pins.of_pairs([((2, :up), 0), ((0, :left), none), ((1, :up), 0), ((0, :down), 2)])
   expect obstacles(sign_in(), pins, old_links(sign_in())) == [
-    Obstacle { from: 2, direction: :up, pinned: 0, unreached: 1 },
-    Obstacle { from: 0, direction: :down, pinned: 2, unreached: 1 },
+    Obstacle { from: 2, direction: :up, target: 0, unreached: 1 },
+    Obstacle { from: 0, direction: :down, target: 2, unreached: 1 },
   ]
 }
 

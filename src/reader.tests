@@ -100,7 +100,7 @@ fn pin_sections(ids: [Text], written: [Pin], before: Links) -> List<Lines> {
 // Tests all that's printed when pins are refused, where `outcome` has the links that were found.
 pub fn check_refusal(printed: Str, ids: [Text], rects: [Rect], pins: Pins, outcome: Links) {
   rows = model.obstacles(rects, pins, outcome).map(found => {
-    "{ids[found.from]} {found.direction.name} {name(ids, found.pinned)} {ids[found.unreached]}"
+    "{ids[found.from]} {found.direction.name} {name(ids, found.target)} {ids[found.unreached]}"
   })
 
   expect not rows.is_empty()

@@ -110,7 +110,7 @@ pub fn Refusal.render(self, layout: Layout) -> Text {
   rows: List<List<Text>> = @obstacles.map(obstacle => [
     layout.name(obstacle.from),
     obstacle.direction.name,
-    layout.name(obstacle.pinned),
+    layout.name(obstacle.target),
     layout.name(obstacle.unreached),
   ])
 
@@ -277,7 +277,7 @@ fn Report.changes_section(self) -> Section {
   @arrows_section("Changed links", @changed_arrows())
 }
 
-// The arrows that the search or a return link changed. None of them is pinned.
+// The arrows that were changed by the search, to end a detour or for a return link. None is pinned.
 fn Report.changed_arrows(self) -> List<(Size, Direction)> {
   claim every (from, key) in result { from < @after.count() and not @layout.pins.has((from, key)) }
   claim every from in 0..@after.count() {

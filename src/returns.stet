@@ -1,6 +1,7 @@
 // Return links, which let the opposite arrow go back along a changed link.
 //
-// `start` has the old links with the pins in, and `one_way` has what the search made of them.
+// `pinned` has the old links with the pins in. `one_way` has every change as well, both the
+// search's and those that end detours.
 import ./geometry { Direction, Rect, lies_toward }
 import ./links { Links }
 import ./obstacles { loses_a_trip }
@@ -8,51 +9,61 @@ import ./pins { Pins, obeys_pins, with_pins }
 import ./routes { reached_from }
 import ./trips { keeps_trips }
 
-// The search changed this arrow, and it now leads to `to`.
-spec fn is_changed_to(start: Links, one_way: Links, from: Size, key: Direction, to: Size) -> Bool {
+// This arrow was changed, and it now leads to `to`.
+spec fn is_changed_to(pinned: Links, one_way: Links, from: Size, key: Direction, to: Size) -> Bool {
   from < one_way.count()
-    and from < start.count()
+    and from < pinned.count()
     and one_way.target(from, key) == to
-    and start.target(from, key) != to
+    and pinned.target(from, key) != to
 }
 
 // This arrow is neither pinned nor changed, and `to` is the first control whose opposite arrow was
 // changed to lead here.
 spec fn is_return_link(
   pins: Pins,
-  start: Links,
+  pinned: Links,
   one_way: Links,
   from: Size,
   key: Direction,
   to: Size,
 ) -> Bool {
   from < one_way.count()
-    and from < start.count()
+    and from < pinned.count()
     and not pins.has((from, key))
-    and one_way.target(from, key) == start.target(from, key)
-    and is_changed_to(start, one_way, to, key.opposite, from)
+    and one_way.target(from, key) == pinned.target(from, key)
+    and is_changed_to(pinned, one_way, to, key.opposite, from)
     and every earlier in 0..to {
-      not is_changed_to(start, one_way, earlier, key.opposite, from)
+      not is_changed_to(pinned, one_way, earlier, key.opposite, from)
     }
 }
 
 // Any arrow that differs from `one_way` is a return link, so every pin and every change stays.
-pub spec fn only_adds_return_links(pins: Pins, start: Links, one_way: Links, links: Links) -> Bool {
+pub spec fn only_adds_return_links(
+  pins: Pins,
+  pinned: Links,
+  one_way: Links,
+  links: Links,
+) -> Bool {
   links.count() == one_way.count() and every from in 0..links.count() {
     every key: Direction {
       links.target(from, key) == one_way.target(from, key)
         or (links.target(from, key) is some(to)
-          and is_return_link(pins, start, one_way, from, key, to))
+          and is_return_link(pins, pinned, one_way, from, key, to))
     }
   }
 }
 
 // Each return link is made, unless adding it would lose a trip.
-pub spec fn lacks_no_harmless_link(pins: Pins, start: Links, one_way: Links, links: Links) -> Bool {
+pub spec fn lacks_no_harmless_link(
+  pins: Pins,
+  pinned: Links,
+  one_way: Links,
+  links: Links,
+) -> Bool {
   every from in 0..links.count() {
     every key: Direction {
       every to in 0..links.count() {
-        if is_return_link(pins, start, one_way, from, key, to) {
+        if is_return_link(pins, pinned, one_way, from, key, to) {
           is_made_or_harmful(links, from, key, to)
         }
       }
@@ -70,11 +81,11 @@ spec fn is_made_or_harmful(links: Links, from: Size, key: Direction, to: Size) -
 pub proof fn return_links_point_true(
   rects: [Rect],
   pins: Pins,
-  start: Links,
+  pinned: Links,
   one_way: Links,
   links: Links,
 ) {
-  require one_way.point_true(rects), only_adds_return_links(pins, start, one_way, links)
+  require one_way.point_true(rects), only_adds_return_links(pins, pinned, one_way, links)
   claim links.point_true(rects)
 
   prove every from in rects {
@@ -88,18 +99,18 @@ pub proof fn return_links_point_true(
 
 // A return link replaces an old link, which may be the only way to some control. So not all of them
 // can always be made.
-pub fn with_return_links(pins: Pins, start: Links, one_way: Links) -> Links {
-  require start.count() == one_way.count()
+pub fn with_return_links(pins: Pins, pinned: Links, one_way: Links) -> Links {
+  require pinned.count() == one_way.count()
   claim keeps_trips(one_way, result)
-  claim if one_way == start { result == start }
-  claim only_adds_return_links(pins, start, one_way, result)
-  claim lacks_no_harmless_link(pins, start, one_way, result)
+  claim if one_way == pinned { result == pinned }
+  claim only_adds_return_links(pins, pinned, one_way, result)
+  claim lacks_no_harmless_link(pins, pinned, one_way, result)
 
   // None is left out unless making them all would lose a trip.
   claim last return_links returned all_wanted
     and (obeys_pins(result, all_wanted) or not keeps_trips(one_way, with_pins(one_way, all_wanted)))
 
-  wanted = return_links(pins, start, one_way)
+  wanted = return_links(pins, pinned, one_way)
 
   // Two that would each lose a trip alone can make up for each other.
   with_all = with_pins(one_way, wanted)
@@ -110,7 +121,7 @@ pub fn with_return_links(pins: Pins, start: Links, one_way: Links) -> Links {
   loop {
     var has_added = false
     for (from, direction), to in wanted {
-      invariant keeps_trips(one_way, links) and only_adds_return_links(pins, start, one_way, links)
+      invariant keeps_trips(one_way, links) and only_adds_return_links(pins, pinned, one_way, links)
       invariant has_added or every (at, key), target in wanted {
         _rest.has((at, key)) or (target is some(back) and is_made_or_harmful(links, at, key, back))
       }
@@ -143,16 +154,16 @@ fn with_harmless_link(links: Links, from: Size, direction: Direction, to: Size?)
 }
 
 // Where each return link would lead, in the order of the changes that ask for them.
-fn return_links(pins: Pins, start: Links, one_way: Links) -> Pins {
-  require start.count() == one_way.count()
+fn return_links(pins: Pins, pinned: Links, one_way: Links) -> Pins {
+  require pinned.count() == one_way.count()
   claim every (from, key), target in result {
-    target is some(to) and is_return_link(pins, start, one_way, from, key, to)
+    target is some(to) and is_return_link(pins, pinned, one_way, from, key, to)
   }
 
   claim every from in 0..one_way.count() {
     every key: Direction {
       every to in 0..one_way.count() {
-        if is_return_link(pins, start, one_way, from, key, to) {
+        if is_return_link(pins, pinned, one_way, from, key, to) {
           result.has((from, key)) and result[(from, key)] == to
         }
       }
@@ -160,23 +171,23 @@ fn return_links(pins: Pins, start: Links, one_way: Links) -> Pins {
   }
 
   var wanted = Pins()
-  changes = one_way.differences_from(start)
+  changes = one_way.differences_from(pinned)
   for done, (from, direction) in changes {
     invariant every (at, key), target in wanted {
-      target is some(control) and is_return_link(pins, start, one_way, at, key, control)
+      target is some(control) and is_return_link(pins, pinned, one_way, at, key, control)
     }
 
     invariant every (control, key) in changes[..done] {
       if one_way.target(control, key) is some(at) {
         pins.has((at, key.opposite))
-          or one_way.target(at, key.opposite) != start.target(at, key.opposite)
+          or one_way.target(at, key.opposite) != pinned.target(at, key.opposite)
           or wanted.has((at, key.opposite))
       }
     }
 
     to = one_way.target(from, direction) else continue
     back = direction.opposite
-    is_changed = one_way.target(to, back) != start.target(to, back)
+    is_changed = one_way.target(to, back) != pinned.target(to, back)
     if not (pins.has((to, back)) or is_changed or wanted.has((to, back))) {
       wanted[(to, back)] = from
     }

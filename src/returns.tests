@@ -19,8 +19,8 @@ fn listed(wanted: Pins) -> List<Link> {
   wanted.map(((from, direction), to) => (from, direction, to else panic("it leads back")))
 }
 
-fn wanted_for(start: Links, changes: [Link], pins: Pins = Pins()) -> List<Link> {
-  listed(return_links(pins, start, start.plus(changes)))
+fn wanted_for(pinned: Links, changes: [Link], pins: Pins = Pins()) -> List<Link> {
+  listed(return_links(pins, pinned, pinned.plus(changes)))
 }
 
 test "each change asks for the opposite arrow of its new target, and no other link does" {
@@ -35,14 +35,14 @@ test "an arrow that's pinned or changed is left alone" {
 }
 
 test "the first change gets an arrow, even if that leads back to it already" {
-  start = linked([(2, :left, each(0, 1, 3))])
-  expect wanted_for(start, [(0, :right, 2), (1, :right, 2)]) == [(2, :left, 0)]
+  pinned = linked([(2, :left, each(0, 1, 3))])
+  expect wanted_for(pinned, [(0, :right, 2), (1, :right, 2)]) == [(2, :left, 0)]
 }
 
 // Of the return links that these changes ask for, just those in `made` are made.
-fn expect_made(start: [Link], changes: [Link], made: [Link]) {
-  one_way = linked(start).plus(changes)
-  expect with_return_links(Pins(), linked(start), one_way) == one_way.plus(made)
+fn expect_made(pinned: [Link], changes: [Link], made: [Link]) {
+  one_way = linked(pinned).plus(changes)
+  expect with_return_links(Pins(), linked(pinned), one_way) == one_way.plus(made)
 }
 
 test "a return link replaces an old link only if that has a bypass" {
@@ -57,20 +57,20 @@ test "one that's left out doesn't hold up the rest, or pass its arrow on" {
 
 test "of two that can't both be made, the earlier change's is" {
   // 1 and 2 lead to each other, and theirs are the only ways to 4.
-  start: List<Link> = [(1, :down, 2), (2, :up, 1), (1, :left, 4), (2, :left, 4)]
-  expect_made(start, [(0, :right, 2), (3, :right, 1)], [(2, :left, 0)])
+  pinned: List<Link> = [(1, :down, 2), (2, :up, 1), (1, :left, 4), (2, :left, 4)]
+  expect_made(pinned, [(0, :right, 2), (3, :right, 1)], [(2, :left, 0)])
 }
 
 test "one that was passed over is made once a later one gives it a bypass" {
   // The bypass from 1 to 2 goes by 4 and 3. Nothing makes up for 6's link to 7.
-  start: List<Link> = [(1, :left, 2), (1, :down, 4), (3, :up, 2), (6, :left, 7)]
+  pinned: List<Link> = [(1, :left, 2), (1, :down, 4), (3, :up, 2), (6, :left, 7)]
   changes: List<Link> = [(0, :right, 1), (3, :right, 4), (5, :right, 6)]
-  expect_made(start, changes, [(1, :left, 0), (4, :left, 3)])
+  expect_made(pinned, changes, [(1, :left, 0), (4, :left, 3)])
 }
 
 test "two that each need the other are both made" {
   // 1 and 2 lead to each other. Their return links swap the ways to 4 and 5.
-  start: List<Link> = [
+  pinned: List<Link> = [
     (1, :down, 2),
     (2, :up, 1),
     (1, :left, 4),
@@ -78,9 +78,9 @@ test "two that each need the other are both made" {
     (0, :up, 5),
     (3, :up, 4),
   ]
-  expect_made(start, [(0, :right, 1)], [])
-  expect_made(start, [(3, :right, 2)], [])
-  expect_made(start, [(0, :right, 1), (3, :right, 2)], [(1, :left, 0), (2, :left, 3)])
+  expect_made(pinned, [(0, :right, 1)], [])
+  expect_made(pinned, [(3, :right, 2)], [])
+  expect_made(pinned, [(0, :right, 1), (3, :right, 2)], [(1, :left, 0), (2, :left, 3)])
 }
 
 test "return links are the model's, and so are those that are made" {
@@ -89,13 +89,13 @@ test "return links are the model's, and so are those that are made" {
     for rects in [piled_rects(u64(seed), seed % 11), stacked_rects(u64(seed), seed % 11)] {
       before = old_links(rects)
       pins = if seed % 3 == 0 { random_pins(rects, before, u64(seed)) } else { Pins() }
-      start = with_pins(before, pins)
-      one_way = rewire(rects, pins, start)
+      pinned = with_pins(before, pins)
+      one_way = rewire(rects, pins, pinned)
       wanted = model.return_links(pins, before, one_way)
-      expect listed(return_links(pins, start, one_way)) == wanted
+      expect listed(return_links(pins, pinned, one_way)) == wanted
       if wanted.size > 1 { found += 1 }
 
-      links = with_return_links(pins, start, one_way)
+      links = with_return_links(pins, pinned, one_way)
       expect not model.loses_a_trip(one_way, links)
       if model.loses_a_trip(before, one_way) { continue }  // These pins would be refused.
       expect links == model.two_way(pins, before, one_way)

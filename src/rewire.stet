@@ -13,9 +13,9 @@ import ./trials { DeadEnds, Trial }
 import ./trips { is_connected, keeps_trips }
 import ./twins { Twins }
 
-// `before` has the old links, with the pins already in.
-pub fn rewire(rects: [Rect], pins: Pins, before: Links) -> Links {
-  proved require before.point_true(rects), obeys_pins(before, pins)
+// `pinned` has the old links with the pins in.
+pub fn rewire(rects: [Rect], pins: Pins, pinned: Links) -> Links {
+  proved require pinned.point_true(rects), obeys_pins(pinned, pins)
 
   // A pinned arrow stays as it is.
   claim if succeeds { obeys_pins(result, pins) }
@@ -24,10 +24,10 @@ pub fn rewire(rects: [Rect], pins: Pins, before: Links) -> Links {
   claim if succeeds { result.point_true(rects) }
 
   // Any pair that was reachable stays reachable.
-  claim if succeeds { keeps_trips(before, result) }
+  claim if succeeds { keeps_trips(pinned, result) }
 
   // Links that already connect everything come back unchanged.
-  claim if succeeds and is_connected(before) { result == before }
+  claim if succeeds and is_connected(pinned) { result == pinned }
 
   // If nothing is pinned and no two controls share a center, none is stranded, whatever the old
   // links and scores are.
@@ -36,11 +36,11 @@ pub fn rewire(rects: [Rect], pins: Pins, before: Links) -> Links {
   // It only gives up if the old module's scores can't be used.
   claim if fails { old_scores failed _ }
 
-  var links = before
+  var links = pinned
   make_safe_changes(rects, pins, edit links)
   proof settled.settled_links_connect(rects, pins, links)
   make_risky_changes(rects, pins, edit links)
-  undo_needless_changes(before, edit links)
+  undo_needless_changes(pinned, edit links)
   links
 }
 
@@ -156,21 +156,21 @@ fn after_risky_change(
 
 // A later change can make an earlier one needless. This puts back old links for as long as one can
 // go back without losing a trip.
-fn undo_needless_changes(before: Links, edit links: Links) {
-  require before.count() == links.count()
+fn undo_needless_changes(pinned: Links, edit links: Links) {
+  require pinned.count() == links.count()
   claim keeps_trips(old links, links)
   claim every from in 0..links.count() {
     every key: Direction {
       links.target(from, key) == (old links).target(from, key)
-        or links.target(from, key) == before.target(from, key)
+        or links.target(from, key) == pinned.target(from, key)
     }
   }
 
   loop {
     var has_undone = false
-    for from in 0..before.count() {
+    for from in 0..pinned.count() {
       for direction in Direction.all {
-        links = with_old_link(before, links, from, direction) else continue
+        links = with_old_link(pinned, links, from, direction) else continue
         has_undone = true
       }
     }
@@ -180,11 +180,11 @@ fn undo_needless_changes(before: Links, edit links: Links) {
 }
 
 // The links with this arrow put back, or none if it hasn't changed or its change is needed.
-fn with_old_link(before: Links, links: Links, from: Size, direction: Direction) -> Links? {
+fn with_old_link(pinned: Links, links: Links, from: Size, direction: Direction) -> Links? {
   claim if result is some(undone) { keeps_trips(links, undone) }
 
   present = try links.target(from, direction)
-  original = before.target(from, direction)
+  original = pinned.target(from, direction)
   if original == present { return none }
 
   undone = (copy links).changed(from, direction, original)

@@ -270,15 +270,15 @@ test "with pins, the search makes the model's changes, and none to a pinned arro
     ] {
       before = old_links(rects)
       pins = random_pins(rects, before, u64(seed))
-      start = with_pins(before, pins)
-      after = rewire(rects, pins, start)
+      pinned = with_pins(before, pins)
+      after = rewire(rects, pins, pinned)
       expect after.rows == model.rewired(rects, pins, before).rows
       for (from, direction), to in pins { expect after.target(from, direction) == to }
 
-      var cautious = copy start
+      var cautious = copy pinned
       make_safe_changes(rects, pins, edit cautious)
       if has_risky_change(rects, pins, cautious) { risky += 1 }
-      if after.rows != start.rows { mended += 1 }
+      if after.rows != pinned.rows { mended += 1 }
     }
   }
 
