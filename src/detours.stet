@@ -2,11 +2,12 @@
 // from its control.
 //
 // `pinned` has the old links with the pins in, so a pinned arrow never counts as changed.
+import ./bypasses { with_safe_change }
 import ./changes { Change, is_allowed, is_cheaper, priced }
 import ./geometry { Direction, Rect, lies_toward }
 import ./links { Links }
 import ./pins { Pins, obeys_pins }
-import ./routes { Sources, presses_from, reached_from }
+import ./routes { Sources, presses_from }
 import ./trips { Trip, is_within, keeps_trips, press, press_all, same_but_for }
 
 // The limit, which comes from NOTES.md. Tests pass lower ones, so that small screens have detours.
@@ -71,7 +72,12 @@ pub fn with_detours_ended(
 
     sources = Sources.of(links)
     for change in shortcuts(rects, pins, links, sources, from, goal, limit) {
-      links = with_harmless_change(pinned, links, sources, change, limit) else continue
+      changed = with_safe_change(links, change.from, change.direction, change.to) else continue
+      if makes_a_detour(pinned, links, sources, changed, change.from, change.direction, limit) {
+        continue
+      }
+
+      links = changed
       break
     }
   }
@@ -146,65 +152,40 @@ fn shortcuts(
   changes
 }
 
-// The links with this change made, or none if it would lose a trip or make a new detour.
-fn with_harmless_change(
-  pinned: Links,
-  links: Links,
-  sources: Sources,
-  change: Change,
-  limit: Limit,
-) -> Links? {
-  proved require pinned.count() == links.count(), sources.are_of(links)
-  claim if result is some(trial) {
-    trial == links.changed(change.from, change.direction, change.to)
-      and keeps_trips(links, trial)
-      and makes_no_detour(pinned, links, trial, limit)
-  }
-
-  trial = (copy links).changed(change.from, change.direction, change.to)
-  if makes_a_detour(pinned, links, sources, trial, change.from, change.direction, limit) {
-    return none
-  }
-
-  former = links.target(change.from, change.direction) else change.from
-  proof trips.bypass_keeps_trips(links, trial, change.from, change.direction)
-  if reached_from(trial, change.from)[former] { trial } else { none }
-}
-
-// `trial` differs from `links` in just this arrow of `control`. So a new detour can only come of a
-// trip that was within the limit by way of that arrow.
+// `changed` differs from `links` in just this arrow of `control`. So a new detour can only come of
+// a trip that was within the limit by way of that arrow.
 fn makes_a_detour(
   pinned: Links,
   links: Links,
   sources: Sources,
-  trial: Links,
+  changed: Links,
   control: Size,
   arrow: Direction,
   limit: Limit,
 ) -> Bool {
   proved require pinned.count() == links.count(), sources.are_of(links)
-  proved require same_but_for(links, trial, control, arrow)
-  claim result or makes_no_detour(pinned, links, trial, limit)
+  proved require same_but_for(links, changed, control, arrow)
+  claim result or makes_no_detour(pinned, links, changed, limit)
 
   former = links.target(control, arrow) else control  // An arrow with no link stays put.
   onward = presses_from(links, former, limit - 1)
   for from, presses in sources.presses_to(links, control, limit - 1) {
     prove every key: Direction {
-      if is_new_detour(pinned, links, trial, from, key, limit) {
+      if is_new_detour(pinned, links, changed, from, key, limit) {
         presses is some(so_far)
           and pinned.target(from, key) is some(goal)
           and onward[goal] is some(rest)
           and so_far + 1 + rest <= limit
       }
     } by {
-      trips.change_spares_trips(links, trial, control, arrow, from, presses else limit, limit)
+      trips.change_spares_trips(links, changed, control, arrow, from, presses else limit, limit)
     }
 
     so_far = presses else continue
     for direction in Direction.all {
       goal = pinned.target(from, direction) else continue
       rest = onward[goal] else continue
-      if so_far + 1 + rest <= limit and is_detour(pinned, trial, from, direction, limit) {
+      if so_far + 1 + rest <= limit and is_detour(pinned, changed, from, direction, limit) {
         return true
       }
     }

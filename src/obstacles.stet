@@ -1,29 +1,9 @@
-// Tells whether the links that were chosen around some pins lose a trip, and which pins are to
-// blame.
+// Tells which pins are to blame when the links that were chosen around them are refused.
 import ./changes { is_useful, useful_changes }
 import ./geometry { Direction, Rect }
 import ./links { Links }
 import ./pins { Pins }
 import ./routes { reached_from }
-import ./trips { keeps_trips }
-
-// A trip can only be lost if some changed arrow's old target is out of its reach.
-pub fn loses_a_trip(before: Links, after: Links) -> Bool {
-  require before.count() == after.count()
-  claim result == not keeps_trips(before, after)
-
-  proof trips.each_press_is_a_trip(before)
-  for from in 0..before.count() {
-    for direction in Direction.all {
-      was = before.target(from, direction) else continue
-      if after.target(from, direction) != was and not reached_from(after, from)[was] { return true }
-    }
-  }
-
-  proof trips.each_press_is_a_trip(after)
-  proof trips.bypasses_keep_trips(before, after)
-  false
-}
 
 // A pin that faces controls that can't be reached from its own. `unreached` has the lowest score of
 // those, and is the earliest on a tie.

@@ -18,20 +18,15 @@ test "the unreached control is the lowest-scoring one, or the earliest on a tie"
   expect obstacles(rects, pins, with_pins(old_links(rects), pins))[0].unreached == 2
 }
 
-test "lost trips and the pins in the way are the model's" {
-  var lost = 0, kept = 0
+test "the pins in the way are the model's" {
   for seed in 0..400 {
     for rects in [piled_rects(u64(seed), seed % 9), stacked_rects(u64(seed), seed % 9)] {
       before = old_links(rects)
       pins = random_pins(rects, before, u64(seed))
       after = with_pins(before, pins)
       expect obstacles(rects, pins, after) == model.obstacles(rects, pins, after)
-      expect loses_a_trip(before, after) == model.loses_a_trip(before, after)
-      if loses_a_trip(before, after) { lost += 1 } else if after != before { kept += 1 }
     }
   }
-
-  expect lost >= 50 and kept >= 50  // Otherwise these screens would test very little.
 }
 
 test "if controls with their own centers are left stranded, some pin is in the way" {

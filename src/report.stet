@@ -1,11 +1,12 @@
 // Rewires a layout, and writes the report that the command prints.
 import json { Json }
 import unicode { Align }
+import ./bypasses { loses_a_trip }
 import ./detours { has_no_detour, makes_no_detour, most_presses, with_detours_ended }
 import ./geometry { Direction }
 import ./layout { Layout, Pin, centers_differ, no_link }
 import ./links { Links }
-import ./obstacles { Obstacle, loses_a_trip, obstacles }
+import ./obstacles { Obstacle, obstacles }
 import ./old_focus { OldFocus, old_links }
 import ./pins { obeys_pins, same_but_for_pins, with_pins }
 import ./returns { lacks_no_harmless_link, only_adds_return_links, with_return_links }

@@ -2,11 +2,10 @@
 //
 // `pinned` has the old links with the pins in. `one_way` has every change as well, both the
 // search's and those that end detours.
+import ./bypasses { loses_a_trip, with_safe_change }
 import ./geometry { Direction, Rect, lies_toward }
 import ./links { Links }
-import ./obstacles { loses_a_trip }
 import ./pins { Pins, obeys_pins, with_pins }
-import ./routes { reached_from }
 import ./trips { keeps_trips }
 
 // This arrow was changed, and it now leads to `to`.
@@ -126,31 +125,12 @@ pub fn with_return_links(pins: Pins, pinned: Links, one_way: Links) -> Links {
         _rest.has((at, key)) or (target is some(back) and is_made_or_harmful(links, at, key, back))
       }
 
-      links = with_harmless_link(links, from, direction, to) else continue
+      links = with_safe_change(links, from, direction, to) else continue
       has_added = true
     }
 
     if not has_added { return links }
   }
-}
-
-// The links with this arrow leading to `to`, or none if it does already or that would lose a trip.
-fn with_harmless_link(links: Links, from: Size, direction: Direction, to: Size?) -> Links? {
-  claim if result is some(trial) {
-    keeps_trips(links, trial) and trial == links.changed(from, direction, to)
-  }
-
-  claim if result is none and to is some(control) {
-    is_made_or_harmful(links, from, direction, control)
-  }
-
-  former = links.target(from, direction)
-  if former == to { return none }
-
-  trial = (copy links).changed(from, direction, to)
-  proof trips.each_press_is_a_trip(links)
-  proof trips.bypass_keeps_trips(links, trial, from, direction)
-  if reached_from(trial, from)[former else from] { trial } else { none }
 }
 
 // Where each return link would lead, in the order of the changes that ask for them.

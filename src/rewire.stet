@@ -1,13 +1,12 @@
 // Chooses all of a screen's links together, starting from the old ones.
 import ./arrows { Arrow, free_arrows }
+import ./bypasses { with_safe_change }
 import ./changes { Change, best_change, is_allowed, is_cheaper }
 import ./geometry { Direction, Rect, are_apart }
 import ./links { Links }
-import ./obstacles
 import ./old_focus { old_scores }
 import ./pins { Pins, obeys_pins }
 import ./proofs/settled
-import ./routes { reached_from }
 import ./survey
 import ./trials { DeadEnds, Trial }
 import ./trips { is_connected, keeps_trips }
@@ -143,7 +142,7 @@ fn after_risky_change(
       var trial = Trial.of(links.changed(from, direction, to), [from])
       trial.follow_up(rects, pins, edit arrows, edit dead_ends)
       if not trial.reaches(from, former) { continue }
-      if obstacles.loses_a_trip(links, trial.links) {
+      if bypasses.loses_a_trip(links, trial.links) {
         panic("a trial only follows up with safe changes")
       }
 
@@ -170,24 +169,12 @@ fn undo_needless_changes(pinned: Links, edit links: Links) {
     var has_undone = false
     for from in 0..pinned.count() {
       for direction in Direction.all {
-        links = with_old_link(pinned, links, from, direction) else continue
+        old_target = pinned.target(from, direction)
+        links = with_safe_change(links, from, direction, old_target) else continue
         has_undone = true
       }
     }
 
     if not has_undone { return }
   }
-}
-
-// The links with this arrow put back, or none if it hasn't changed or its change is needed.
-fn with_old_link(pinned: Links, links: Links, from: Size, direction: Direction) -> Links? {
-  claim if result is some(undone) { keeps_trips(links, undone) }
-
-  present = try links.target(from, direction)
-  original = pinned.target(from, direction)
-  if original == present { return none }
-
-  undone = (copy links).changed(from, direction, original)
-  proof trips.bypass_keeps_trips(links, undone, from, direction)
-  if reached_from(undone, from)[present] { undone } else { none }
 }
