@@ -51,60 +51,16 @@ pub fn reached_from(links: Links, start: Size) -> List<Bool> {
   is_reached
 }
 
-// For each control, whether `goal` can be reached from it.
-pub fn leading_to(links: Links, goal: Size) -> List<Bool> {
-  claim result.size == links.count()
-  claim every from in 0..links.count() { result[from] == reaches(links, from, goal) }
-
-  sources = Sources.of(links).lists
-  var is_marked = List.filled(links.count(), false), pending: List<Size> = [goal]
-  is_marked[goal] = true
-  while pending.pop() is some(to) {
-    invariant is_marked.size == links.count() and is_marked[goal]
-    invariant every at in pending { at < links.count() and reaches(links, at, goal) }
-    invariant every at, mark in is_marked {
-      if mark { reaches(links, at, goal) }
-    }
-
-    invariant every from in 0..links.count() {
-      every key: Direction {
-        next = press(links, from, key)
-        if is_marked[next] and not pending.has(next) { is_marked[from] }
-      }
-    }
-
-    prove every from in sources[to] { reaches(links, from, goal) } by {
-      trips.each_press_is_a_trip(links)
-      trips.trips_join(links, from, to, goal)
-    }
-
-    mark_all(sources[to], edit is_marked, edit pending)
-  }
-
-  spec is_cut_off = is_marked.map(mark => not mark)
-  prove every from in 0..links.count() {
-    if is_cut_off[from] { not reaches(links, from, goal) }
-  } by {
-    trips.trips_stay_inside(links, is_cut_off, from)
-  }
-
-  is_marked
-}
-
-// Marks these controls, and adds the newly marked ones to `pending`.
-fn mark_all(controls: [Size], edit is_marked: List<Bool>, edit pending: List<Size>) {
-  claim is_marked.size == (old is_marked).size
-  claim every at, mark in is_marked { mark == ((old is_marked)[at] or controls.has(at)) }
-  claim every at in old pending { pending.has(at) }
-  claim every at in pending { (old pending).has(at) or controls.has(at) }
-  claim every at, mark in is_marked {
-    if mark and not (old is_marked)[at] { pending.has(at) }
-  }
-
-  for control in controls {
-    if not is_marked[control] {
-      is_marked[control] = true
-      pending.push(control)
+// `answer` is the fewest presses that make this trip, or none if none do within the limit.
+pub spec fn is_fewest(links: Links, from: Size, to: Size, limit: Size?, answer: Int?) -> Bool {
+  match answer {
+    some(fewest) => is_within(links, from, to, fewest)
+      and not is_within(links, from, to, fewest - 1)
+      and if limit is some(most) { fewest <= most }
+    none => if limit is some(most) {
+      not is_within(links, from, to, most)
+    } else {
+      not reaches(links, from, to)
     }
   }
 }
@@ -148,44 +104,55 @@ spec fn are_sources(links: Links, sources: [List<Size>], count: Int) -> Bool {
     }
 }
 
-// For each control, the fewest presses that get from there to `goal`, or none if `limit` presses
-// don't.
-pub fn Sources.presses_to(self, links: Links, goal: Size, limit: Size) -> List<Int?> {
+// For each control, the fewest presses that get from there to `goal`, or none if no presses do.
+// With a limit, it's also none if that takes more.
+pub fn Sources.presses_to(self, links: Links, goal: Size, limit: Size? = none) -> List<Int?> {
   proved require @are_of(links)
   claim result.size == links.count()
-
-  // No count is too high, and none is missing.
-  claim every from, answer in result {
-    fewest = answer else limit + 1
-    fewest >= 0 and not is_within(links, from, goal, fewest - 1)
-  }
+  claim every from, answer in result { is_fewest(links, from, goal, limit, answer) }
 
   var presses = List<Int?>.filled(links.count(), none)
   presses[goal] = 0
-  var frontier: List<Size> = [goal]
-  for count in 0..limit {
+  var frontier: List<Size> = [goal], count = 0
+  while not frontier.is_empty() and count != limit {
     invariant presses.size == @lists.size and presses[goal] == 0
+    invariant count >= 0 and if limit is some(most) { count <= most }
+    invariant every at in frontier { at < presses.size and presses[at] == count }
+    invariant every at, known in presses {
+      if known is some(n) { 0 <= n <= count and is_within(links, at, goal, n) }
+    }
+
     invariant every to, known in presses {
       if known is some(there) {
-        there >= 0
-          and ((there == count and frontier.has(to))
-            or (there < count and every from in @lists[to] {
-              from < presses.size and presses[from] is some(here) and here <= there + 1
-            }))
+        frontier.has(to) or every from in @lists[to] {
+          from < presses.size and presses[from] is some(here) and here <= there + 1
+        }
       }
     }
 
-    frontier = @press_once_earlier(frontier, count + 1, edit presses)
+    count += 1
+    prove every to in frontier {
+      every from in @lists[to] { is_within(links, from, goal, count) }
+    } by {
+      prove every key: Direction {
+        if press(links, from, key) == to { is_within(links, from, goal, count) }
+      } by {
+        trips.within_one_earlier(links, from, key, goal, count)
+      }
+    }
+
+    frontier = @press_once_earlier(frontier, count, edit presses)
   }
 
   prove every from in 0..links.count() {
     every trip: Trip {
-      if press_all(links, from, trip.keys) == goal and trip.keys.size <= limit {
+      if press_all(links, from, trip.keys) == goal
+          and (frontier.is_empty() or trip.keys.size <= count) {
         presses[from] is some(n) and n <= trip.keys.size
       }
     }
   } by {
-    trips.no_keys_are_fewer_back(links, presses, limit, from, trip.keys)
+    trips.no_keys_are_fewer_back(links, presses, trip.keys.size, from, trip.keys)
   }
 
   presses
@@ -199,7 +166,10 @@ fn Sources.press_once_earlier(
   edit presses: List<Int?>,
 ) -> List<Size> {
   claim presses.size == (old presses).size
-  claim every at in result { at < presses.size }
+  claim every at in result {
+    at < presses.size and any to in frontier { to < @lists.size and @lists[to].has(at) }
+  }
+
   claim every at, known in presses {
     if result.has(at) {
       (old presses)[at] is none and known == count
@@ -230,26 +200,13 @@ fn Sources.press_once_earlier(
 // a limit, it's also none if that takes more.
 pub fn presses_from(links: Links, start: Size, limit: Size? = none) -> List<Int?> {
   claim result.size == links.count()
-  claim every to, answer in result {
-    match answer {
-      some(fewest) =>
-        is_within(links, start, to, fewest) and not is_within(links, start, to, fewest - 1)
-      none => if limit is some(most) {
-        not is_within(links, start, to, most)
-      } else {
-        not reaches(links, start, to)
-      }
-    }
-  }
-
-  claim every answer in result {
-    if answer is some(fewest) and limit is some(most) { fewest <= most }
-  }
+  claim every to, answer in result { is_fewest(links, start, to, limit, answer) }
 
   var presses = List<Int?>.filled(links.count(), none)
   presses[start] = 0
   var frontier: List<Size> = [start], count = 0
   while not frontier.is_empty() and count != limit {
+    invariant if limit is some(most) { count <= most }
     invariant every at in frontier { at < presses.size and presses[at] == count }
     invariant every at, known in presses {
       if known is some(n) { n <= count and is_within(links, start, at, n) }

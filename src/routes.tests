@@ -14,7 +14,7 @@ test "the searches agree with the model" (tiles: List<Tile>) {
   for start, expected in all_presses {
     expect presses_from(links, start) == expected
     expect reached_from(links, start) == expected.map(count => count is not none)
-    expect leading_to(links, start) == all_presses.map(row => row[start] is not none)
+    expect Sources.of(links).presses_to(links, start) == all_presses.map(row => row[start])
   }
 }
 

@@ -1,6 +1,6 @@
 // Measures how well links serve someone who has only the arrow keys.
 import ./links { Links }
-import ./routes { leading_to, presses_from, reached_from }
+import ./routes { Sources, presses_from, reached_from }
 import ./trips { is_connected, reaches }
 
 // The keypress counts of some trips. A trip goes from one control to a different one.
@@ -91,11 +91,11 @@ fn cut_off_from(links: Links, hub: Size) -> List<Stranded> {
   claim are_cut_off_from(links, hub, result)
 
   has_way_in = reached_from(links, hub)
-  has_way_back = leading_to(links, hub)
+  presses_back = Sources.of(links).presses_to(links, hub)
 
   var list = List<Stranded>()
   for control in 0..links.count() {
-    trouble = trouble_with(has_way_in[control], has_way_back[control]) else continue
+    trouble = trouble_with(has_way_in[control], presses_back[control] is not none) else continue
     list.push(Stranded { control, trouble })
   }
 

@@ -185,6 +185,28 @@ pub proof fn within_one_more(links: Links, from: Size, via: Size, key: Direction
   }
 }
 
+proof fn first_key_comes_first(links: Links, from: Size, key: Direction, keys: [Direction]) {
+  claim press_all(links, from, [key] + keys) == press_all(links, press(links, from, key), keys)
+
+  if keys.size > 0 {
+    first_key_comes_first(links, from, key, keys[..keys.size - 1])
+    prove ([key] + keys)[..keys.size] == [key] + keys[..keys.size - 1]
+  }
+}
+
+pub proof fn within_one_earlier(links: Links, from: Size, key: Direction, to: Size, presses: Int) {
+  claim if is_within(links, press(links, from, key), to, presses - 1) {
+    is_within(links, from, to, presses)
+  }
+
+  prove every trip: Trip {
+    press_all(links, from, Trip { keys: [key] + trip.keys }.keys)
+      == press_all(links, press(links, from, key), trip.keys)
+  } by {
+    first_key_comes_first(links, from, key, trip.keys)
+  }
+}
+
 // If this control has a count, so has each of its targets, and that's at most one more.
 pub spec fn has_no_shortcut(links: Links, presses: [Int?], from: Size) -> Bool {
   presses.size == links.count() and from < links.count() and every key: Direction {
