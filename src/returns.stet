@@ -5,8 +5,12 @@
 import ./bypasses { loses_a_trip, with_safe_change }
 import ./geometry { Direction, Rect, lies_toward }
 import ./links { Links }
-import ./pins { Pins, obeys_pins, with_pins }
+import ./pins { Pins }
 import ./trips { keeps_trips }
+
+// For some arrows, the control that each should lead back to, in the order of the changes that ask
+// for them.
+type ReturnLinks = Map<(Size, Direction), Size>
 
 // This arrow was changed, and it now leads to `to`.
 spec fn is_changed_to(pinned: Links, one_way: Links, from: Size, key: Direction, to: Size) -> Bool {
@@ -107,13 +111,13 @@ pub fn with_return_links(pins: Pins, pinned: Links, one_way: Links) -> Links {
 
   // None is left out unless making them all would lose a trip.
   claim last return_links returned all_wanted
-    and (obeys_pins(result, all_wanted) or not keeps_trips(one_way, with_pins(one_way, all_wanted)))
+    and (has_all(result, all_wanted) or not keeps_trips(one_way, with_all(one_way, all_wanted)))
 
   wanted = return_links(pins, pinned, one_way)
 
   // Two that would each lose a trip alone can make up for each other.
-  with_all = with_pins(one_way, wanted)
-  if not loses_a_trip(one_way, with_all) { return with_all }
+  all_made = with_all(one_way, wanted)
+  if not loses_a_trip(one_way, all_made) { return all_made }
 
   // One that's made can give a bypass to another that was passed over.
   var links = one_way
@@ -121,8 +125,8 @@ pub fn with_return_links(pins: Pins, pinned: Links, one_way: Links) -> Links {
     var has_added = false
     for (from, direction), to in wanted {
       invariant keeps_trips(one_way, links) and only_adds_return_links(pins, pinned, one_way, links)
-      invariant has_added or every (at, key), target in wanted {
-        _rest.has((at, key)) or (target is some(back) and is_made_or_harmful(links, at, key, back))
+      invariant has_added or every (at, key), back in wanted {
+        _rest.has((at, key)) or is_made_or_harmful(links, at, key, back)
       }
 
       links = with_safe_change(links, from, direction, to) else continue
@@ -133,12 +137,28 @@ pub fn with_return_links(pins: Pins, pinned: Links, one_way: Links) -> Links {
   }
 }
 
-// Where each return link would lead, in the order of the changes that ask for them.
-fn return_links(pins: Pins, pinned: Links, one_way: Links) -> Pins {
-  require pinned.count() == one_way.count()
-  claim every (from, key), target in result {
-    target is some(to) and is_return_link(pins, pinned, one_way, from, key, to)
+spec fn has_all(links: Links, wanted: ReturnLinks) -> Bool {
+  every (from, direction), to in wanted {
+    from < links.count() and links.target(from, direction) == to
   }
+}
+
+fn with_all(one_way: Links, wanted: ReturnLinks) -> Links {
+  claim result.count() == one_way.count() and has_all(result, wanted)
+  claim every from in 0..one_way.count() {
+    every key: Direction {
+      wanted.has((from, key)) or result.target(from, key) == one_way.target(from, key)
+    }
+  }
+
+  var links = one_way
+  for (from, direction), to in wanted { links = links.changed(from, direction, to) }
+  links
+}
+
+fn return_links(pins: Pins, pinned: Links, one_way: Links) -> ReturnLinks {
+  require pinned.count() == one_way.count()
+  claim every (from, key), to in result { is_return_link(pins, pinned, one_way, from, key, to) }
 
   claim every from in 0..one_way.count() {
     every key: Direction {
@@ -150,11 +170,11 @@ fn return_links(pins: Pins, pinned: Links, one_way: Links) -> Pins {
     }
   }
 
-  var wanted = Pins()
+  var wanted = ReturnLinks()
   changes = one_way.differences_from(pinned)
   for done, (from, direction) in changes {
-    invariant every (at, key), target in wanted {
-      target is some(control) and is_return_link(pins, pinned, one_way, at, key, control)
+    invariant every (at, key), control in wanted {
+      is_return_link(pins, pinned, one_way, at, key, control)
     }
 
     invariant every (control, key) in changes[..done] {

@@ -15,8 +15,8 @@ fn Links.plus(self, added: [Link]) -> Links {
 // Eight controls with just these links. Return links don't depend on where the controls are.
 fn linked(links: [Link]) -> Links { old_links(List.filled(8, rect(0, 0, 1, 1))).plus(links) }
 
-fn listed(wanted: Pins) -> List<Link> {
-  wanted.map(((from, direction), to) => (from, direction, to else panic("it leads back")))
+fn listed(wanted: ReturnLinks) -> List<Link> {
+  wanted.map(((from, direction), to) => (from, direction, to))
 }
 
 fn wanted_for(pinned: Links, changes: [Link], pins: Pins = Pins()) -> List<Link> {
