@@ -23,6 +23,16 @@ fn Neighbors.set(edit self, direction: Direction, to: Size?) {
   }
 }
 
+// How many of these controls' arrows lead to `to`.
+pub spec fn arrows_to(rows: [Neighbors], to: Size) -> Int { rows.sum(row => row.count_to(to)) }
+
+pub spec fn Neighbors.count_to(self, to: Size) -> Int {
+  (if @up == to { 1 } else { 0 })
+    + (if @down == to { 1 } else { 0 })
+    + (if @left == to { 1 } else { 0 })
+    + (if @right == to { 1 } else { 0 })
+}
+
 pub type Links { pub readonly rows: List<Neighbors> }
   // Every link leads to a control that exists.
   claim every row in @rows {

@@ -142,11 +142,11 @@ fn after_risky_change(
       var trial = Trial.of(links.changed(from, direction, to), [from])
       trial.follow_up(rects, pins, edit arrows, edit dead_ends)
       if not trial.reaches(from, former) { continue }
-      if bypasses.loses_a_trip(links, trial.links) {
+      if bypasses.loses_a_trip(links, trial.reach.links) {
         panic("a trial only follows up with safe changes")
       }
 
-      return trial.links
+      return trial.reach.links
     }
   }
 

@@ -10,45 +10,25 @@ import ./changes { Change, is_allowed, is_cheaper }
 import ./geometry { Direction, Rect }
 import ./links { Links }
 import ./pins { Pins, obeys_pins }
+import ./reach { Reach }
 
 pub type Trial {
-  pub readonly links: Links,
-  groups: List<u32>,      // Each control's group, whose members reached each other at the start.
-  reached: List<BitSet>,  // For each group, all that it reaches.
-  ways_in: List<Int>,     // For each control, how many arrows lead to it.
-  touched: BitSet,        // The controls whose arrows this trial has changed.
+  pub readonly reach: Reach,
+  touched: BitSet,  // The controls whose arrows this trial has changed.
 }
 
 // `touched` has the controls whose arrows differ from the links that all these trials start from.
 pub fn Trial.of(take links: Links, touched: [Size]) -> Trial {
-  claim result.links == links
+  claim result.reach.links == links
 
-  arrows = links.graph()
-  groups = arrows.strongly_connected_components()
-
-  // A group comes after all the others that it reaches.
-  var by_group = List<BitSet>(), ways_in = List.filled(links.count(), 0)
-  for group in 0..groups.count {
-    var reached = BitSet()
-    for member in groups.members(group) {
-      reached.add(member)
-      for to in arrows.successors(member) {
-        ways_in[to] += 1
-        if groups.labels[to] != group { reached.add_all(by_group[groups.labels[to]]) }
-      }
-    }
-
-    by_group.push(reached)
-  }
-
-  Trial { links, groups: groups.labels, reached: by_group, ways_in, touched: BitSet.of(touched) }
+  Trial { reach: Reach.of(links), touched: BitSet.of(touched) }
 }
 
-pub fn Trial.reaches(self, from: Size, to: Size) -> Bool { @reached[@groups[from]].has(to) }
+pub fn Trial.reaches(self, from: Size, to: Size) -> Bool { @reach.reached_from(from).has(to) }
 
 // The target of this arrow's cheapest useful change, whether or not that's safe.
 pub fn Trial.closest_unreached(self, rects: [Rect], edit arrow: Arrow) -> Size? {
-  reached = @reached[@groups[arrow.from]]
+  reached = @reach.reached_from(arrow.from)
   if reached.has_all(arrow.ahead) { return none }
 
   arrow.rank(rects, none, reached)
@@ -63,8 +43,9 @@ pub fn Trial.follow_up(
   edit arrows: List<List<Arrow>>,
   edit dead_ends: DeadEnds,
 ) {
-  proved require @links.point_true(rects)
-  claim @links.point_true(rects) and if obeys_pins(old @links, pins) { obeys_pins(@links, pins) }
+  proved require @reach.links.point_true(rects)
+  claim @reach.links.point_true(rects)
+    and if obeys_pins(old @reach.links, pins) { obeys_pins(@reach.links, pins) }
 
   loop {
     var queue = Heap<Change>()
@@ -86,17 +67,10 @@ pub fn Trial.follow_up(
 // The change has to be safe, so that each control goes on reaching what it did.
 fn Trial.make(edit self, rects: [Rect], pins: Pins, change: Change) {
   require is_allowed(rects, pins, change.from, change.direction, change.to)
-  claim @links == (old @links).changed(change.from, change.direction, change.to)
+  claim @reach.links == (old @reach.links).changed(change.from, change.direction, change.to)
 
-  gained = copy @reached[@groups[change.to]]
-  for edit reached in @reached {
-    if reached.has(change.from) and not reached.has(change.to) { reached.add_all(gained) }
-  }
-
-  if @links.target(change.from, change.direction) is some(former) { @ways_in[former] -= 1 }
-  @ways_in[change.to] += 1
+  @reach.make(change)
   @touched.add(change.from)
-  @links = @links.changed(change.from, change.direction, change.to)
 }
 
 // The cheapest change to any of one control's arrows that's both useful and safe.
@@ -118,12 +92,12 @@ fn Trial.best_change(
 
 fn Trial.first_safe(self, rects: [Rect], edit arrow: Arrow, edit dead_ends: DeadEnds) -> Change? {
   (from, direction) = (arrow.from, arrow.direction)
-  reached = @reached[@groups[from]]
+  reached = @reach.reached_from(from)
   if reached.has_all(arrow.ahead) { return none }
 
   // The only link to a control has to stay.
-  present = @links.target(from, direction)
-  if present is some(to) and @ways_in[to] == 1 { return none }
+  present = @reach.links.target(from, direction)
+  if present is some(to) and @reach.has_one_way_in(to) { return none }
 
   if dead_ends.get((from, direction)) is some(known) and @is_stuck_in(known, arrow) { return none }
 
@@ -150,7 +124,7 @@ fn Trial.finds_former_target(
   edit seen: BitSet,
   edit pending: List<Size>,
 ) -> Bool {
-  former = @links.target(arrow.from, arrow.direction) else return true
+  former = @reach.links.target(arrow.from, arrow.direction) else return true
 
   var next = 0
   while pending.get(next) is some(at) {
@@ -161,7 +135,7 @@ fn Trial.finds_former_target(
 
     for key in Direction.all {
       if at == arrow.from and key == arrow.direction { continue }
-      if @links.target(at, key) is some(to) and seen.add(to) { pending.push(to) }
+      if @reach.links.target(at, key) is some(to) and seen.add(to) { pending.push(to) }
     }
   }
 
@@ -179,8 +153,8 @@ pub type DeadEnds = Map<(Size, Direction), DeadEnd>
 // Whether it's still a dead end, and has all this arrow's useful targets but not its present one.
 fn Trial.is_stuck_in(self, dead_end: DeadEnd, arrow: Arrow) -> Bool {
   var useful = copy arrow.ahead
-  useful.remove_all(@reached[@groups[arrow.from]])
-  former = @links.target(arrow.from, arrow.direction) else arrow.from
+  useful.remove_all(@reach.reached_from(arrow.from))
+  former = @reach.links.target(arrow.from, arrow.direction) else arrow.from
   if dead_end.inside.has(former) or not dead_end.inside.has_all(useful) { return false }
 
   // Any other control has the links that it had then.
@@ -189,6 +163,6 @@ fn Trial.is_stuck_in(self, dead_end: DeadEnd, arrow: Arrow) -> Bool {
   touched.retain_all(dead_end.inside)
   touched.iter().all(at => Direction.all.all(key => {
     (at == arrow.from and key == arrow.direction)
-      or dead_end.inside.has(@links.target(at, key) else at)
+      or dead_end.inside.has(@reach.links.target(at, key) else at)
   }))
 }

@@ -17,7 +17,7 @@ fn check_trials(rects: [Rect], pins: Pins, links: Links, seed: u64) -> Int {
       var offers = List<Change>()
       for from in 0..rects.size {
         offer = trial.best_change(rects, edit arrows[from], edit dead_ends)
-        expect offer == best_change(rects, pins, trial.links, from)
+        expect offer == best_change(rects, pins, trial.reach.links, from)
         if offer is some(change) { offers.push(change) }
       }
 

@@ -1,4 +1,5 @@
 // What it means to get from one control to another. Only claims and proofs use this module.
+import bitset { BitSet }
 import ./geometry { Direction }
 import ./links { Links }
 
@@ -62,6 +63,24 @@ pub proof fn trips_stay_inside(links: Links, is_marked: [Bool], from: Size) {
   }
 
   prove every trip: Trip { is_marked[press_all(links, from, trip.keys)] }
+}
+
+// The same, for a set of controls.
+pub spec fn is_closed_set(links: Links, inside: BitSet) -> Bool {
+  every from in 0..links.count() {
+    every key: Direction {
+      if inside.has(from) { inside.has(press(links, from, key)) }
+    }
+  }
+}
+
+pub proof fn trips_stay_in_set(links: Links, inside: BitSet, from: Size) {
+  require is_closed_set(links, inside), from < links.count(), inside.has(from)
+  claim every to in 0..links.count() {
+    if reaches(links, from, to) { inside.has(to) }
+  }
+
+  prove every trip: Trip { inside.has(press_all(links, from, trip.keys)) }
 }
 
 // Whoever could get from one control to another still can.
