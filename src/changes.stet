@@ -2,7 +2,7 @@
 //
 // A change is *useful* if it leads to a control that couldn't be reached from there before. It's
 // *safe* if it leaves a *bypass*, which is some other way to the arrow's former target, for then
-// every trip that used that arrow can still be made.
+// every trip that used that arrow can still be made. A useful change that isn't safe is *risky*.
 import ./geometry { Direction, Rect, lies_toward }
 import ./links { Links }
 import ./old_focus { Score, old_scores }

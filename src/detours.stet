@@ -131,9 +131,7 @@ fn shortcuts(
       if pins.has((from, direction)) { continue }
 
       // Changing the only link to a control would lose a trip. That rules out most of a pile.
-      if links.target(from, direction) is some(former) and sources.of_control(former).size == 1 {
-        continue
-      }
+      if links.target(from, direction) is some(former) and sources.count(former) == 1 { continue }
 
       var targets = List<Size>()
       for (to, rest) in near_goal {

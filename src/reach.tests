@@ -16,17 +16,19 @@ fn check(reach: Reach) {
   }
 }
 
-test "what each control reaches is the model's, at first and after each safe change" {
+test "what each control reaches is the model's, at first and after each change" {
   var made = 0
   for seed in 0..200 {
     rects = piled_rects(u64(seed), 1 + seed % 12)
     var reach = Reach.of(thinned(old_links(rects), u64(seed))), rng = random.new(u64(seed))
     check(reach)
     for _ in rects {
-      reach.make(best_change(rects, Pins(), reach.links, rng.below(rects.size)) else continue)
+      reach.make_safe(best_change(rects, Pins(), reach.links, rng.below(rects.size)) else continue)
       check(reach)
       made += 1
     }
+
+    check(reach.changed(rng.below(rects.size), :left, rng.below(rects.size)))
   }
 
   expect made >= 500  // Otherwise these screens would test very little.

@@ -1,14 +1,13 @@
 // Chooses all of a screen's links together, starting from the old ones.
-import ./arrows { Arrow, free_arrows }
 import ./bypasses { with_safe_change }
-import ./changes { Change, best_change, is_allowed, is_cheaper }
+import ./changes { Change, best_change, is_cheaper }
 import ./geometry { Direction, Rect, are_apart }
 import ./links { Links }
 import ./old_focus { old_scores }
 import ./pins { Pins, obeys_pins }
 import ./proofs/settled
 import ./survey
-import ./trials { DeadEnds, Trial }
+import ./trials { Trial }
 import ./trips { is_connected, keeps_trips }
 import ./twins { Twins }
 
@@ -109,44 +108,25 @@ fn make_risky_changes(rects: [Rect], pins: Pins, edit links: Links) {
 
   if survey.stranded(links).is_empty() { return }
 
-  var arrows = free_arrows(rects, pins)
-  while after_risky_change(rects, pins, edit arrows, links) is some(better) { links = better }
+  var trial = Trial.new(rects, pins, links)
+  while after_risky_change(edit trial) is some(better) { links = better }
 }
 
 // Tries each linked, unpinned arrow's cheapest useful change, though it isn't safe, and returns the
 // first outcome in which safe changes win back what it cut off.
-fn after_risky_change(
-  rects: [Rect],
-  pins: Pins,
-  edit arrows: List<List<Arrow>>,
-  links: Links,
-) -> Links? {
-  proved require links.point_true(rects)
-  claim if succeeds and result is some(better) {
-    better.point_true(rects)
-      and (if obeys_pins(links, pins) { obeys_pins(better, pins) })
-      and keeps_trips(links, better)
-  }
-
-  untried = Trial.of(links, [])
-  var dead_ends = DeadEnds()
-  for from in 0..links.count() {
-    for at in 0..arrows[from].size {
-      direction = arrows[from][at].direction
-      former = links.target(from, direction) else continue
-      to = untried.closest_unreached(rects, edit arrows[from][at]) else continue
-      if not is_allowed(rects, pins, from, direction, to) {
-        panic("a free arrow faces what it ranks")
+fn after_risky_change(edit trial: Trial) -> Links? {
+  untried = copy trial.reach
+  for from in 0..untried.links.count() {
+    for at in 0..trial.arrows.free[from].size {
+      direction = trial.arrows.free[from][at].direction
+      former = untried.links.target(from, direction) else continue
+      to = trial.closest_unreached(from, at, untried.reached_from(from)) else continue
+      trial.restart(untried.changed(from, direction, to))
+      trial.follow_up()
+      if trial.reach.reached_from(from).has(former) {
+        trial.keep()
+        return trial.reach.links
       }
-
-      var trial = Trial.of(links.changed(from, direction, to), [from])
-      trial.follow_up(rects, pins, edit arrows, edit dead_ends)
-      if not trial.reaches(from, former) { continue }
-      if bypasses.loses_a_trip(links, trial.reach.links) {
-        panic("a trial only follows up with safe changes")
-      }
-
-      return trial.reach.links
     }
   }
 

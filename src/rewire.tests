@@ -70,8 +70,8 @@ test "the whole search makes the same changes as the model" (tiles: [Tile; 8]) {
 }
 
 fn has_risky_change(rects: [Rect], pins: Pins, links: Links) -> Bool {
-  var arrows = free_arrows(rects, pins)
-  after_risky_change(rects, pins, edit arrows, links) is not none
+  var trial = Trial.new(rects, pins, links)
+  after_risky_change(edit trial) is not none
 }
 
 test "it does so on piles, which take several changes and some risky ones" {

@@ -85,8 +85,8 @@ pub fn Sources.of(links: Links) -> Sources {
   Sources { lists: sources }
 }
 
-// A control is listed once for each of its arrows that leads here.
-pub fn Sources.of_control(self, control: Size) -> [Size] { @lists[control] }
+// How many arrows lead to this control.
+pub fn Sources.count(self, control: Size) -> Size { @lists[control].size }
 
 // Each source is real, and the arrows of the first `count` controls are all there.
 spec fn are_sources(links: Links, sources: [List<Size>], count: Int) -> Bool {

@@ -1,88 +1,75 @@
-// Tries out risky changes. changes.stet says what makes a change useful and safe.
+// Tries out risky changes. changes.stet says what makes a change useful, safe or risky.
 //
 // The rewiring may try thousands of risky changes to the same links, and each may lead to thousands
 // of safe ones. `changes.best_change` takes several searches of the screen for each of those. A
-// trial gives the same answers, but keeps track of what each control reaches, so that most take no
-// search or a short one.
+// trial gives the same answers from what it has kept, so that most take no search or a short one.
 import bitset { BitSet }
-import ./arrows { Arrow, Candidate }
-import ./changes { Change, is_allowed, is_cheaper }
+import ./arrows { Arrow, Arrows, Candidate }
+import ./changes { Change, is_cheaper }
+import ./dead_ends { DeadEnd, DeadEnds }
 import ./geometry { Direction, Rect }
 import ./links { Links }
-import ./pins { Pins, obeys_pins }
+import ./pins { Pins }
 import ./reach { Reach }
 
-pub type Trial {
-  pub readonly reach: Reach,
-  touched: BitSet,  // The controls whose arrows this trial has changed.
+pub type Trial { pub readonly arrows: Arrows, pub readonly reach: Reach, dead_ends: DeadEnds }
+  claim @reach.links.point_true(@arrows.rects) and @dead_ends.follows(@reach.links)
+
+pub fn Trial.new(rects: [Rect], pins: Pins, links: Links) -> Trial {
+  from rects, pins
+  proved require links.point_true(rects)
+
+  Trial { arrows: Arrows.of(rects, pins), reach: Reach.of(links), dead_ends: DeadEnds.new(links) }
 }
 
-// `touched` has the controls whose arrows differ from the links that all these trials start from.
-pub fn Trial.of(take links: Links, touched: [Size]) -> Trial {
-  claim result.reach.links == links
+// Begins again from other links. It keeps the scores and the dead ends that it has found.
+pub fn Trial.restart(edit self, take reach: Reach) {
+  proved require reach.links.point_true(@arrows.rects)
 
-  Trial { reach: Reach.of(links), touched: BitSet.of(touched) }
+  @dead_ends.follow(reach.links)
+  @reach = reach
 }
 
-pub fn Trial.reaches(self, from: Size, to: Size) -> Bool { @reach.reached_from(from).has(to) }
+// The trials that follow will start near the present links, so older dead ends would be slow to
+// use.
+pub fn Trial.keep(edit self) { @dead_ends = DeadEnds.new(@reach.links) }
 
-// The target of this arrow's cheapest useful change, whether or not that's safe.
-pub fn Trial.closest_unreached(self, rects: [Rect], edit arrow: Arrow) -> Size? {
-  reached = @reach.reached_from(arrow.from)
-  if reached.has_all(arrow.ahead) { return none }
+// The best-scoring control that a free arrow could lead to, of those that aren't in `reached`.
+pub fn Trial.closest_unreached(edit self, from: Size, at: Size, reached: BitSet) -> Size? {
+  if reached.has_all(@arrows.free[from][at].ahead) { return none }
 
-  arrow.rank(rects, none, reached)
-  arrow.ranked.first_where(candidate => not reached.has(candidate.to))?.to
+  @arrows.rank(from, at, none, reached)
+  @arrows.free[from][at].ranked.first_where(candidate => not reached.has(candidate.to))?.to
 }
 
 // Makes the same changes as `rewire.make_safe_changes` would, in the same order.
-pub fn Trial.follow_up(
-  edit self,
-  rects: [Rect],
-  pins: Pins,
-  edit arrows: List<List<Arrow>>,
-  edit dead_ends: DeadEnds,
-) {
-  proved require @reach.links.point_true(rects)
-  claim @reach.links.point_true(rects)
-    and if obeys_pins(old @reach.links, pins) { obeys_pins(@reach.links, pins) }
-
+pub fn Trial.follow_up(edit self) {
   loop {
     var queue = Heap<Change>()
-    for edit own in arrows {
-      if @best_change(rects, edit own, edit dead_ends) is some(offer) {
-        queue.push(offer, is_cheaper)
-      }
+    for from in 0..@reach.links.count() {
+      if @best_change(from) is some(offer) { queue.push(offer, is_cheaper) }
     }
 
     if queue.is_empty() { return }
     while queue.pop(is_cheaper) is some(offer) {
-      change = @best_change(rects, edit arrows[offer.from], edit dead_ends) else continue
-      if not is_cheaper(offer, change) { @make(rects, pins, change) }
+      change = @best_change(offer.from) else continue
+      if not is_cheaper(offer, change) { @make(change) }
       queue.push(change, is_cheaper)
     }
   }
 }
 
-// The change has to be safe, so that each control goes on reaching what it did.
-fn Trial.make(edit self, rects: [Rect], pins: Pins, change: Change) {
-  require is_allowed(rects, pins, change.from, change.direction, change.to)
-  claim @reach.links == (old @reach.links).changed(change.from, change.direction, change.to)
-
-  @reach.make(change)
-  @touched.add(change.from)
+fn Trial.make(edit self, change: Change) {
+  @reach.make_safe(change)
+  @dead_ends.touch(change.from)
 }
 
 // The cheapest change to any of one control's arrows that's both useful and safe.
-fn Trial.best_change(
-  self,
-  rects: [Rect],
-  edit own: List<Arrow>,
-  edit dead_ends: DeadEnds,
-) -> Change? {
+fn Trial.best_change(edit self, from: Size) -> Change? {
   var best: Change? = none
-  for edit arrow in own {
-    change = @first_safe(rects, edit arrow, edit dead_ends) else continue
+  for at in 0..@arrows.free[from].size {
+    if @must_stay(@arrows.free[from][at]) { continue }
+    change = @first_safe(from, at) else continue
     if best is some(earlier) and not is_cheaper(change, earlier) { continue }
     best = change
   }
@@ -90,79 +77,71 @@ fn Trial.best_change(
   best
 }
 
-fn Trial.first_safe(self, rects: [Rect], edit arrow: Arrow, edit dead_ends: DeadEnds) -> Change? {
-  (from, direction) = (arrow.from, arrow.direction)
-  reached = @reach.reached_from(from)
-  if reached.has_all(arrow.ahead) { return none }
+// Whether it's plain without a search that no change to this arrow is both useful and safe.
+inline fn Trial.must_stay(self, arrow: Arrow) -> Bool {
+  reached = @reach.reached_from(arrow.from)
+  former = @reach.links.target(arrow.from, arrow.direction) else return reached.has_all(arrow.ahead)
+  @reach.has_one_way_in(former) or reached.has_all(arrow.ahead) or @is_stuck(arrow, former)
+}
 
-  // The only link to a control has to stay.
+// Whether the arrow has a dead end that holds all its useful targets, but not `former`.
+fn Trial.is_stuck(self, arrow: Arrow, former: Size) -> Bool {
+  dead_end = @dead_ends.get(@reach.links, arrow.from, arrow.direction) else return false
+  if dead_end.inside.has(former) { return false }
+
+  var useful = copy arrow.ahead
+  useful.remove_all(@reach.reached_from(arrow.from))
+  dead_end.inside.has_all(useful)
+}
+
+// The cheapest change to one free arrow that's both useful and safe.
+fn Trial.first_safe(edit self, from: Size, at: Size) -> Change? {
+  direction = @arrows.free[from][at].direction
   present = @reach.links.target(from, direction)
-  if present is some(to) and @reach.has_one_way_in(to) { return none }
-
-  if dead_ends.get((from, direction)) is some(known) and @is_stuck_in(known, arrow) { return none }
+  reached = @reach.reached_from(from)
+  @arrows.rank(from, at, present, reached)
+  arrow = @arrows.free[from][at]
 
   // What an unsafe change finds doesn't lead to the former target, so later ones can skip it.
-  arrow.rank(rects, present, reached)
   var seen = BitSet.of([from]), pending: List<Size> = [from]
   for Candidate { to, score } in arrow.ranked {
     if reached.has(to) { continue }
+
+    // An arrow with no link has no trip to lose.
+    former = present else return Change { from, direction, to, score, cost: score }
     if seen.add(to) { pending.push(to) }
-    if @finds_former_target(arrow, edit seen, edit pending) {
-      cost = if present is some(former) { score - arrow.score(former) } else { score }
-      return Change { from, direction, to, score, cost }
+    if finds_bypass(@reach, from, direction, former, edit seen, edit pending) {
+      return Change { from, direction, to, score, cost: score - arrow.score(former) }
     }
   }
 
-  dead_ends[(from, direction)] = DeadEnd { inside: seen, touched: @touched }
+  @dead_ends.add(@reach.links, DeadEnd { from, direction, inside: seen })
   none
 }
 
-// Searches outward from `pending` without this arrow, until it's sure to get to the arrow's target.
-fn Trial.finds_former_target(
-  self,
-  arrow: Arrow,
+// Searches outward from `pending` without this arrow, until it's sure to get to `former`.
+fn finds_bypass(
+  reach: Reach,
+  from: Size,
+  direction: Direction,
+  former: Size,
   edit seen: BitSet,
   edit pending: List<Size>,
 ) -> Bool {
-  former = @reach.links.target(arrow.from, arrow.direction) else return true
-
   var next = 0
   while pending.get(next) is some(at) {
     next += 1
 
     // No trip can use the arrow if it can't get to the arrow's control.
-    if at == former or (@reaches(at, former) and not @reaches(at, arrow.from)) { return true }
+    reached = reach.reached_from(at)
+    if at == former or (reached.has(former) and not reached.has(from)) { return true }
 
     for key in Direction.all {
-      if at == arrow.from and key == arrow.direction { continue }
-      if @reach.links.target(at, key) is some(to) and seen.add(to) { pending.push(to) }
+      if at == from and key == direction { continue }
+      if reach.links.target(at, key) is some(to) and seen.add(to) { pending.push(to) }
     }
   }
 
   pending.clear()
   false
-}
-
-// What a failed search found: some controls, including an arrow's own, that no other arrow led out
-// of. `touched` is what its trial had touched by then.
-pub data DeadEnd { inside: BitSet, touched: BitSet }
-
-// The latest for each arrow. Only trials that start from the same links can share them.
-pub type DeadEnds = Map<(Size, Direction), DeadEnd>
-
-// Whether it's still a dead end, and has all this arrow's useful targets but not its present one.
-fn Trial.is_stuck_in(self, dead_end: DeadEnd, arrow: Arrow) -> Bool {
-  var useful = copy arrow.ahead
-  useful.remove_all(@reach.reached_from(arrow.from))
-  former = @reach.links.target(arrow.from, arrow.direction) else arrow.from
-  if dead_end.inside.has(former) or not dead_end.inside.has_all(useful) { return false }
-
-  // Any other control has the links that it had then.
-  var touched = copy @touched
-  touched.add_all(dead_end.touched)
-  touched.retain_all(dead_end.inside)
-  touched.iter().all(at => Direction.all.all(key => {
-    (at == arrow.from and key == arrow.direction)
-      or dead_end.inside.has(@reach.links.target(at, key) else at)
-  }))
 }

@@ -1,5 +1,4 @@
 import random
-import ./arrows { free_arrows }
 import ./changes { best_change }
 import ./model
 import ./screens {
@@ -9,19 +8,18 @@ import ./screens {
 // Starts several trials from the same links, as the rewiring does, and makes safe changes in each.
 // Returns how many it made.
 fn check_trials(rects: [Rect], pins: Pins, links: Links, seed: u64) -> Int {
-  var arrows = free_arrows(rects, pins), dead_ends = DeadEnds(), rng = random.new(seed), made = 0
+  var trial = Trial.new(rects, pins, links), rng = random.new(seed), made = 0
   for _ in 0..12 {
-    risked = with_random_change(rects, links, edit rng)
-    var trial = Trial.of(risked, risked.differences_from(links).map(((from, _)) => from))
+    trial.restart(Reach.of(with_random_change(rects, links, edit rng)))
     loop {
       var offers = List<Change>()
       for from in 0..rects.size {
-        offer = trial.best_change(rects, edit arrows[from], edit dead_ends)
+        offer = trial.best_change(from)
         expect offer == best_change(rects, pins, trial.reach.links, from)
         if offer is some(change) { offers.push(change) }
       }
 
-      trial.make(rects, pins, rng.choice(offers) else break)
+      trial.make(rng.choice(offers) else break)
       made += 1
     }
   }

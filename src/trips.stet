@@ -120,6 +120,16 @@ pub proof fn trips_join(links: Links, from: Size, via: Size, to: Size) {
   }
 }
 
+pub proof fn both_reach_the_same(links: Links, first: Size, second: Size) {
+  require reaches(links, first, second), reaches(links, second, first)
+  claim every to in 0..links.count() {
+    reaches(links, first, to) == reaches(links, second, to)
+  } by {
+    trips_join(links, first, second, to)
+    trips_join(links, second, first, to)
+  }
+}
+
 pub proof fn one_hub_connects_all(links: Links, hub: Size) {
   claim if every at in 0..links.count() { reaches(links, hub, at) and reaches(links, at, hub) } {
     is_connected(links)
