@@ -41,6 +41,13 @@ pub spec fn is_safe(links: Links, from: Size, direction: Direction, to: Size) ->
   reaches(without_arrow, from, former) or reaches(without_arrow, to, former)
 }
 
+// The change is to an unpinned arrow, and is both useful and safe.
+pub spec fn is_worth_making(rects: [Rect], pins: Pins, links: Links, change: Change) -> Bool {
+  not pins.has((change.from, change.direction))
+    and is_useful(rects, links, change.from, change.direction, change.to)
+    and is_safe(links, change.from, change.direction, change.to)
+}
+
 // No change to this control's unpinned arrows is both useful and safe.
 pub spec fn is_settled(rects: [Rect], pins: Pins, links: Links, from: Size) -> Bool {
   every direction: Direction {
@@ -206,10 +213,7 @@ fn first_safe(links: Links, from: Size, direction: Direction, changes: [Change])
 pub fn best_change(rects: [Rect], pins: Pins, links: Links, from: Size) -> Change? {
   require links.count() == rects.size
   claim if succeeds and result is some(change) {
-    change.from == from
-      and not pins.has((from, change.direction))
-      and is_useful(rects, links, change.from, change.direction, change.to)
-      and is_safe(links, change.from, change.direction, change.to)
+    change.from == from and is_worth_making(rects, pins, links, change)
   }
 
   claim if succeeds and result is none { is_settled(rects, pins, links, from) }

@@ -1,15 +1,16 @@
 // Chooses all of a screen's links together, starting from the old ones.
 import ./bypasses { with_safe_change }
-import ./changes { Change, best_change, is_cheaper }
+import ./changes { Change, best_change }
 import ./geometry { Direction, Rect, are_apart }
 import ./links { Links }
+import ./offers { Wiring, does_no_harm, make_safe_changes }
 import ./old_focus { old_scores }
 import ./pins { Pins, obeys_pins }
 import ./proofs/settled
 import ./survey
 import ./trials { Trial }
 import ./trips { is_connected, keeps_trips }
-import ./twins { Twins }
+import ./twins { Offer, Twins }
 
 // `pinned` has the old links with the pins in.
 pub fn rewire(rects: [Rect], pins: Pins, pinned: Links) -> Links {
@@ -34,71 +35,39 @@ pub fn rewire(rects: [Rect], pins: Pins, pinned: Links) -> Links {
   // It only gives up if the old module's scores can't be used.
   claim if fails { old_scores failed _ }
 
-  var links = pinned
-  make_safe_changes(rects, pins, edit links)
+  var links = with_safe_changes(rects, pins, pinned)
   proof settled.settled_links_connect(rects, pins, links)
   make_risky_changes(rects, pins, edit links)
   undo_needless_changes(pinned, edit links)
   links
 }
 
-// What every stage of the rewiring keeps to.
-spec fn does_no_harm(rects: [Rect], pins: Pins, before: Links, after: Links) -> Bool {
-  after.point_true(rects)
-    and (if obeys_pins(before, pins) { obeys_pins(after, pins) })
-    and keeps_trips(before, after)
-    and (if is_connected(before) { after == before })
+// Finds each best change by searching the screen, so it takes nothing to set up.
+type PlainWiring { rects: [Rect], pins: read Pins, links: Links, twins: Twins }
+
+PlainWiring is Wiring {
+  spec fn rects(self) -> [Rect] { @rects }
+  spec fn pins(self) -> Pins { @pins }
+  fn links(self) -> read Links { @links }
+  fn best_change(edit self, from: Size) -> Change? { best_change(@rects, @pins, @links, from) }
+  fn twin_offer(edit self, from: Size) -> Offer { @twins.offer(@rects, @pins, @links, from) }
+
+  fn make(edit self, change: Change) {
+    @links = @links.changed(change.from, change.direction, change.to)
+    @twins = Twins.new()
+  }
 }
 
-// Makes useful, safe changes until there are none. Each adds a trip and loses none, so this ends.
-fn make_safe_changes(rects: [Rect], pins: Pins, edit links: Links) {
+fn with_safe_changes(rects: [Rect], pins: Pins, links: Links) -> Links {
   proved require links.point_true(rects)
-  claim does_no_harm(rects, pins, old links, links)
   claim if succeeds {
-    every from in 0..rects.size { changes.is_settled(rects, pins, links, from) }
+    does_no_harm(rects, pins, links, result)
+      and every from in 0..rects.size { changes.is_settled(rects, pins, result, from) }
   }
 
-  loop {
-    var offers = List<Change>()
-    for from in 0..links.count() {
-      if best_change(rects, pins, links, from) is some(change) { offers.push(change) }
-    }
-
-    if offers.is_empty() { return }
-    take_offers(rects, pins, edit links, offers)
-  }
-}
-
-// Takes the cheapest offers first. One change can spoil another, so each control is asked again
-// when its turn comes, and waits if its price has gone up.
-fn take_offers(rects: [Rect], pins: Pins, edit links: Links, take offers: List<Change>) {
-  proved require links.point_true(rects)
-  claim does_no_harm(rects, pins, old links, links)
-
-  var queue = Heap.of(offers, is_cheaper), twins = Twins.new()
-  while queue.pop(is_cheaper) is some(offer) {
-    invariant does_no_harm(rects, pins, old links, links)
-
-    // A twin's word is enough to drop an offer or put it off, but not to make a change.
-    match twins.offer(rects, pins, links, offer.from) {
-      :same_as_twin(none) => continue
-      :same_as_twin(some(change)) if is_cheaper(offer, change) => {
-        queue.push(change, is_cheaper)
-        continue
-      }
-      else => {}
-    }
-
-    change = best_change(rects, pins, links, offer.from) else continue
-    if not is_cheaper(offer, change) {
-      proof changes.safe_change_keeps_trips(links, change.from, change.direction, change.to)
-      links = links.changed(change.from, change.direction, change.to)
-      twins = Twins.new()
-    }
-
-    // Even if that change was made, the control may have another to offer.
-    queue.push(change, is_cheaper)
-  }
+  var wiring = PlainWiring { rects, pins, links, twins: Twins.new() }
+  make_safe_changes(edit wiring)
+  wiring.links
 }
 
 // Where controls share a center or arrows are pinned, safe changes can run out too soon.
@@ -109,28 +78,7 @@ fn make_risky_changes(rects: [Rect], pins: Pins, edit links: Links) {
   if survey.stranded(links).is_empty() { return }
 
   var trial = Trial.new(rects, pins, links)
-  while after_risky_change(edit trial) is some(better) { links = better }
-}
-
-// Tries each linked, unpinned arrow's cheapest useful change, though it isn't safe, and returns the
-// first outcome in which safe changes win back what it cut off.
-fn after_risky_change(edit trial: Trial) -> Links? {
-  untried = copy trial.reach
-  for from in 0..untried.links.count() {
-    for at in 0..trial.arrows.free[from].size {
-      direction = trial.arrows.free[from][at].direction
-      former = untried.links.target(from, direction) else continue
-      to = trial.closest_unreached(from, at, untried.reached_from(from)) else continue
-      trial.restart(untried.changed(from, direction, to))
-      trial.follow_up()
-      if trial.reach.reached_from(from).has(former) {
-        trial.keep()
-        return trial.reach.links
-      }
-    }
-  }
-
-  none
+  while trial.try_risky_changes() is some(better) { links = better }
 }
 
 // A later change can make an earlier one needless. This puts back old links for as long as one can

@@ -71,7 +71,7 @@ test "the whole search makes the same changes as the model" (tiles: [Tile; 8]) {
 
 fn has_risky_change(rects: [Rect], pins: Pins, links: Links) -> Bool {
   var trial = Trial.new(rects, pins, links)
-  after_risky_change(edit trial) is not none
+  trial.try_risky_changes() is not none
 }
 
 test "it does so on piles, which take several changes and some risky ones" {
@@ -81,8 +81,7 @@ test "it does so on piles, which take several changes and some risky ones" {
       before = if seed % 4 == 0 { thinned(old_links(rects), u64(seed)) } else { old_links(rects) }
       expect rewire(rects, Pins(), before).rows == model.rewired(rects, Pins(), before).rows
 
-      var cautious = copy before
-      make_safe_changes(rects, Pins(), edit cautious)
+      cautious = with_safe_changes(rects, Pins(), before)
       if has_risky_change(rects, Pins(), cautious) { risky += 1 }
     }
   }
@@ -155,8 +154,7 @@ test "every change that's left is needed" {
       }
     }
 
-    var untidy = copy before
-    make_safe_changes(rects, Pins(), edit untidy)
+    untidy = with_safe_changes(rects, Pins(), before)
     expect not loses_a_trip(untidy, after)
     if connects_all(untidy) and untidy.rows != after.rows { tidied += 1 }
   }
@@ -182,8 +180,7 @@ test "a button in a text area's corner is connected" {
 
 test "two with the same center are connected by way of others, though no single change is safe" {
   rects = [rect(0, 0, 5, 4), rect(0, 4, 8, 4), rect(-1, -1, 7, 6), rect(0, 1, 7, 3)]
-  var cautious = old_links(rects)
-  make_safe_changes(rects, Pins(), edit cautious)
+  cautious = with_safe_changes(rects, Pins(), old_links(rects))
   expect not connects_all(cautious)
   expect connects_all(checked_rewire(rects))
 }
@@ -275,8 +272,7 @@ test "with pins, the search makes the model's changes, and none to a pinned arro
       expect after.rows == model.rewired(rects, pins, before).rows
       for (from, direction), to in pins { expect after.target(from, direction) == to }
 
-      var cautious = copy pinned
-      make_safe_changes(rects, pins, edit cautious)
+      cautious = with_safe_changes(rects, pins, pinned)
       if has_risky_change(rects, pins, cautious) { risky += 1 }
       if after.rows != pinned.rows { mended += 1 }
     }

@@ -9,8 +9,10 @@ import ./changes { Change, is_cheaper }
 import ./dead_ends { DeadEnd, DeadEnds }
 import ./geometry { Direction, Rect }
 import ./links { Links }
+import ./offers { Wiring, make_safe_changes }
 import ./pins { Pins }
 import ./reach { Reach }
+import ./twins { Offer }
 
 pub type Trial { pub readonly arrows: Arrows, pub readonly reach: Reach, dead_ends: DeadEnds }
   claim @reach.links.point_true(@arrows.rects) and @dead_ends.follows(@reach.links)
@@ -22,50 +24,60 @@ pub fn Trial.new(rects: [Rect], pins: Pins, links: Links) -> Trial {
   Trial { arrows: Arrows.of(rects, pins), reach: Reach.of(links), dead_ends: DeadEnds.new(links) }
 }
 
-// Begins again from other links. It keeps the scores and the dead ends that it has found.
-pub fn Trial.restart(edit self, take reach: Reach) {
-  proved require reach.links.point_true(@arrows.rects)
+// Tries each linked, unpinned arrow's cheapest useful change, though it isn't safe, and returns the
+// first outcome in which safe changes win back what it cut off. The next call goes on from there.
+pub fn Trial.try_risky_changes(edit self) -> Links? {
+  untried = copy @reach
+  for from in 0..untried.links.count() {
+    for at in 0..@arrows.free[from].size {
+      direction = @arrows.free[from][at].direction
+      former = untried.links.target(from, direction) else continue
+      to = @closest_unreached(from, at, untried.reached_from(from)) else continue
 
-  @dead_ends.follow(reach.links)
-  @reach = reach
+      @restart(untried.changed(from, direction, to))
+      make_safe_changes(edit self)
+      if @reach.reached_from(from).has(former) {
+        // Dead ends are quickest to check near the links that they start from.
+        @dead_ends = DeadEnds.new(@reach.links)
+        return @reach.links
+      }
+    }
+  }
+
+  none
 }
 
-// The trials that follow will start near the present links, so older dead ends would be slow to
-// use.
-pub fn Trial.keep(edit self) { @dead_ends = DeadEnds.new(@reach.links) }
-
 // The best-scoring control that a free arrow could lead to, of those that aren't in `reached`.
-pub fn Trial.closest_unreached(edit self, from: Size, at: Size, reached: BitSet) -> Size? {
+fn Trial.closest_unreached(edit self, from: Size, at: Size, reached: BitSet) -> Size? {
   if reached.has_all(@arrows.free[from][at].ahead) { return none }
 
   @arrows.rank(from, at, none, reached)
   @arrows.free[from][at].ranked.first_where(candidate => not reached.has(candidate.to))?.to
 }
 
-// Makes the same changes as `rewire.make_safe_changes` would, in the same order.
-pub fn Trial.follow_up(edit self) {
-  loop {
-    var queue = Heap<Change>()
-    for from in 0..@reach.links.count() {
-      if @best_change(from) is some(offer) { queue.push(offer, is_cheaper) }
-    }
+// Begins again from other links, with the scores and the dead ends that were found so far.
+fn Trial.restart(edit self, take reach: Reach) {
+  proved require reach.links.point_true(@arrows.rects)
 
-    if queue.is_empty() { return }
-    while queue.pop(is_cheaper) is some(offer) {
-      change = @best_change(offer.from) else continue
-      if not is_cheaper(offer, change) { @make(change) }
-      queue.push(change, is_cheaper)
-    }
+  @dead_ends.follow(reach.links)
+  @reach = reach
+}
+
+Trial is Wiring {
+  spec fn rects(self) -> [Rect] { @arrows.rects }
+  spec fn pins(self) -> Pins { @arrows.pins }
+  fn links(self) -> read Links { @reach.links }
+  fn best_change(edit self, from: Size) -> Change? { @cheapest_safe(from) }
+  fn twin_offer(edit self, _from: Size) -> Offer { :unknown }
+
+  fn make(edit self, change: Change) {
+    @reach.make_safe(change)
+    @dead_ends.touch(change.from)
   }
 }
 
-fn Trial.make(edit self, change: Change) {
-  @reach.make_safe(change)
-  @dead_ends.touch(change.from)
-}
-
 // The cheapest change to any of one control's arrows that's both useful and safe.
-fn Trial.best_change(edit self, from: Size) -> Change? {
+fn Trial.cheapest_safe(edit self, from: Size) -> Change? {
   var best: Change? = none
   for at in 0..@arrows.free[from].size {
     if @must_stay(@arrows.free[from][at]) { continue }
