@@ -29,6 +29,12 @@ pub spec fn Arrow.has_ranked(self, to: Size) -> Bool {
   any candidate in @ranked { candidate.to == to }
 }
 
+pub spec fn Arrow.ranks_all_but(self, reached: BitSet) -> Bool {
+  every to: Size {
+    if @ahead.has(to) and not reached.has(to) { @has_ranked(to) }
+  }
+}
+
 // The score of a control that's ranked.
 pub fn Arrow.score(self, to: Size) -> Score {
   claim @ranked.has(Candidate { to, score: result })
@@ -37,9 +43,9 @@ pub fn Arrow.score(self, to: Size) -> Score {
 }
 
 // It's unpinned, and just the controls that lie in its direction are ahead.
-spec fn Arrow.fits(self, rects: [Rect], pins: Pins) -> Bool {
-  every to: Size {
-    @ahead.has(to) == is_allowed(rects, pins, @from, @direction, to)
+pub spec fn Arrow.fits(self, rects: [Rect], pins: Pins) -> Bool {
+  @from < rects.size and not pins.has((@from, @direction)) and every to: Size {
+    @ahead.has(to) == (to < rects.size and lies_toward(rects[@from], @direction, rects[to]))
   }
 }
 
@@ -59,6 +65,14 @@ pub spec fn are_free(own: [Arrow], rects: [Rect], pins: Pins, from: Size) -> Boo
         any arrow in own { arrow.direction == key }
       }
     }
+  }
+}
+
+// The two only differ in what's ranked.
+pub spec fn Arrows.has_same_arrows_as(self, other: Arrows) -> Bool {
+  @rects == other.rects and identical(@pins, other.pins) and every from, own in @free {
+    own.size == other.free[from].size
+      and every at, arrow in own { arrow.direction == other.free[from][at].direction }
   }
 }
 
@@ -105,10 +119,17 @@ fn controls_toward(rects: [Rect], from: Size, direction: Direction) -> BitSet {
 
 // Sees that `free[from][at]` has ranked its present target, and all that's ahead and not reached.
 pub fn Arrows.rank(edit self, from: Size, at: Size, present: Size?, reached: BitSet) {
+  require from < @free.size, at < @free[from].size
+  claim @has_same_arrows_as(old self)
+  claim if succeeds { @free[from][at].ranks_all_but(reached) }
+
   @free[from][at].rank(@rects, present, reached)
 }
 
 fn Arrow.rank(edit self, rects: [Rect], present: Size?, reached: BitSet) {
+  claim @from == old @from and @direction == old @direction and identical(@ahead, old @ahead)
+  claim if succeeds { @ranks_all_but(reached) }
+
   if reached.has_all(@unranked) and not (present is some(to) and @unranked.has(to)) { return }
 
   // Ranking all of a large screen would take too much memory, and ranking one more for each trial

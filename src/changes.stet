@@ -14,7 +14,13 @@ import ./trips { keeps_trips, press, reaches }
 pub data Change { from: Size, direction: Direction, to: Size, score: Score, cost: Int }
 
 // The arrow isn't pinned, and `to` lies that way.
-pub fn is_allowed(rects: [Rect], pins: Pins, from: Size, direction: Direction, to: Size) -> Bool {
+pub spec fn is_allowed(
+  rects: [Rect],
+  pins: Pins,
+  from: Size,
+  direction: Direction,
+  to: Size,
+) -> Bool {
   from < rects.size
     and to < rects.size
     and lies_toward(rects[from], direction, rects[to])
@@ -48,12 +54,22 @@ pub spec fn is_worth_making(rects: [Rect], pins: Pins, links: Links, change: Cha
     and is_safe(links, change.from, change.direction, change.to)
 }
 
-// No change to this control's unpinned arrows is both useful and safe.
+// No change to this arrow is both useful and safe.
+pub spec fn has_no_safe_change(
+  rects: [Rect],
+  links: Links,
+  from: Size,
+  direction: Direction,
+) -> Bool {
+  every to in 0..rects.size {
+    not (is_useful(rects, links, from, direction, to) and is_safe(links, from, direction, to))
+  }
+}
+
+// That's so of each of this control's unpinned arrows.
 pub spec fn is_settled(rects: [Rect], pins: Pins, links: Links, from: Size) -> Bool {
   every direction: Direction {
-    pins.has((from, direction)) or every to in 0..rects.size {
-      not (is_useful(rects, links, from, direction, to) and is_safe(links, from, direction, to))
-    }
+    pins.has((from, direction)) or has_no_safe_change(rects, links, from, direction)
   }
 }
 

@@ -2,7 +2,7 @@
 import ./changes { Change, is_cheaper, is_settled, is_worth_making }
 import ./geometry { Rect }
 import ./links { Links }
-import ./old_focus { BadAnswer }
+import ./old_focus { BadAnswer, old_scores }
 import ./pins { Pins, obeys_pins }
 import ./trips { is_connected, keeps_trips }
 import ./twins { Offer }
@@ -15,6 +15,7 @@ pub trait Wiring {
 
   // The cheapest change to any of this control's unpinned arrows that's both useful and safe.
   best_change(edit self, from: Size) -> Change? fails BadAnswer
+    claim if fails { old_scores failed _ }
     claim has_same_screen(old self, self) and @links() == (old self).links()
     claim if succeeds {
       match result {
@@ -25,6 +26,7 @@ pub trait Wiring {
 
   // What `best_change` would give, if there's a quicker way to tell that isn't proved.
   twin_offer(edit self, from: Size) -> Offer fails BadAnswer
+    claim if fails { old_scores failed _ }
     claim has_same_screen(old self, self) and @links() == (old self).links()
 
   make(edit self, change: Change)
@@ -48,6 +50,7 @@ pub spec fn does_no_harm(rects: [Rect], pins: Pins, before: Links, after: Links)
 // Makes useful, safe changes until there are none. Each adds a trip and loses none, so this ends.
 pub fn make_safe_changes<W: Wiring>(edit wiring: W) {
   proved require wiring.links().point_true(wiring.rects())
+  claim if fails { old_scores failed _ }
   claim has_same_screen(old wiring, wiring)
   claim does_no_harm(wiring.rects(), wiring.pins(), (old wiring).links(), wiring.links())
   claim if succeeds {
@@ -71,6 +74,7 @@ pub fn make_safe_changes<W: Wiring>(edit wiring: W) {
 // when its turn comes, and waits if its price has gone up.
 fn take_offers<W: Wiring>(edit wiring: W, take offers: List<Change>) {
   proved require wiring.links().point_true(wiring.rects())
+  claim if fails { old_scores failed _ }
   claim has_same_screen(old wiring, wiring)
   claim does_no_harm(wiring.rects(), wiring.pins(), (old wiring).links(), wiring.links())
 

@@ -1,8 +1,9 @@
 // Why a trial can tell what a change does to the trips without searching the whole screen.
-import ../changes { is_safe, safe_change_keeps_trips }
-import ../geometry { Direction }
-import ../links { Links }
-import ../trips { Trip, press, press_all, reaches }
+import ../changes { has_no_safe_change, is_safe, safe_change_keeps_trips }
+import ../dead_ends { DeadEnd }
+import ../geometry { Direction, Rect }
+import ../links { Links, arrows_to }
+import ../trips { Trip, keeps_trips, press, press_all, reaches }
 
 // After a change, a trip is either an old one, or ends with an old one from the new target.
 proof fn keys_may_take_change(
@@ -59,4 +60,85 @@ pub proof fn safe_change_adds_trips(links: Links, control: Size, arrow: Directio
     trips.reaches_onward(after, from, control, arrow)
     trips.trips_join(after, from, target, to)
   }
+}
+
+// Keys that never get to a control use none of its arrows.
+proof fn keys_avoid(links: Links, control: Size, arrow: Direction, from: Size, keys: [Direction]) {
+  require control < links.count(), not reaches(links, from, control)
+  claim press_all(links.changed(control, arrow, none), from, keys) == press_all(links, from, keys)
+
+  if keys.size > 0 {
+    earlier = Trip { keys: keys[..keys.size - 1] }
+    keys_avoid(links, control, arrow, from, earlier.keys)
+    trips.reaches_by(links, from, earlier)
+  }
+}
+
+pub proof fn trip_avoids(links: Links, control: Size, arrow: Direction, from: Size, to: Size) {
+  require control < links.count()
+  claim if reaches(links, from, to) and not reaches(links, from, control) {
+    reaches(links.changed(control, arrow, none), from, to)
+  }
+
+  if not reaches(links, from, control) {
+    prove every trip: Trip {
+      reaches(links.changed(control, arrow, none), from, press_all(links, from, trip.keys))
+    } by {
+      keys_avoid(links, control, arrow, from, trip.keys)
+      trips.reaches_by(links.changed(control, arrow, none), from, trip)
+    }
+  }
+}
+
+// No useful change to the only link to a control is safe.
+pub proof fn only_link_stays(rects: [Rect], links: Links, from: Size, arrow: Direction) {
+  require links.point_true(rects), from < links.count()
+  claim if links.target(from, arrow) is some(former) and arrows_to(links.rows, former) == 1 {
+    has_no_safe_change(rects, links, from, arrow)
+  }
+
+  if links.target(from, arrow) is some(former) and arrows_to(links.rows, former) == 1 {
+    without_arrow = links.changed(from, arrow, none)
+    prove arrows_to(without_arrow.rows, former) == 0
+    prove every row in without_arrow.rows { row.count_to(former) == 0 }
+    is_other = range_list(0, links.count()).map(at => at != former)
+    prove every to in 0..links.count() {
+      if to != former { not reaches(without_arrow, to, former) }
+    } by {
+      trips.trips_stay_inside(without_arrow, is_other, to)
+    }
+
+    trips.reaches_onward(links, from, from, arrow)
+    trips.reaches_itself(links, from)
+  }
+}
+
+// No change that leads into a dead end is safe, if the arrow's target is outside it.
+pub proof fn dead_end_is_unsafe(dead_end: DeadEnd, links: Links) {
+  require dead_end.holds_under(links), dead_end.from < links.count()
+  require not dead_end.inside.has(press(links, dead_end.from, dead_end.direction))
+  claim every to in 0..links.count() {
+    if dead_end.inside.has(to) { not is_safe(links, dead_end.from, dead_end.direction, to) }
+  }
+
+  without_arrow = links.changed(dead_end.from, dead_end.direction, none)
+  prove trips.is_closed_set(without_arrow, dead_end.inside)
+  prove every to in 0..links.count() {
+    if dead_end.inside.has(to) {
+      not reaches(without_arrow, to, press(links, dead_end.from, dead_end.direction))
+    }
+  } by {
+    trips.trips_stay_in_set(without_arrow, dead_end.inside, to)
+  }
+}
+
+// A risky change loses no trip after all, if later changes lose none and make a bypass for it.
+pub proof fn risk_is_won_back(before: Links, from: Size, arrow: Direction, to: Size, after: Links) {
+  require from < before.count(), to < before.count()
+  require keeps_trips(before.changed(from, arrow, to), after)
+  require reaches(after, from, press(before, from, arrow))
+  claim keeps_trips(before, after)
+
+  trips.each_press_is_a_trip(before.changed(from, arrow, to))
+  trips.bypasses_keep_trips(before, after)
 }
