@@ -3,6 +3,7 @@
 // Controls that reach each other form a *group*, and reach the same controls. The graph library's
 // groups aren't proved, so they only set the order of the work. A bad order would only cost time.
 import bitset { BitSet }
+import graph { Components }
 import ./geometry { Direction }
 import ./links { Links }
 import ./trips { press, reaches }
@@ -31,12 +32,11 @@ spec fn are_partly_of(group_of: [u32?], sets: [BitSet], links: Links) -> Bool {
 pub fn Groups.of(links: Links) -> Groups {
   claim result.are_of(links)
 
-  // A group comes after all the others that it reaches, so a search can stop at the edge of its
-  // own.
+  // A group comes after all the others that it reaches, so no search has to go beyond its own.
   hints = links.graph().strongly_connected_components()
-  leads_back_to = furthest_in(hints.order, links)
+  leads_back_to = furthest_in(hints, links)
   var group_of = List<u32?>.filled(links.count(), none), sets = List<BitSet>()
-  var reached = BitSet(), pending = List<Size>()  // Shared by the searches, for speed.
+  var pending = List<Size>()  // Shared by the searches, for speed.
   for hinted in 0..hints.count {
     invariant are_partly_of(group_of, sets, links)
 
@@ -51,7 +51,7 @@ pub fn Groups.of(links: Links) -> Groups {
         continue
       }
 
-      search(links, control, group_of, sets, edit reached, edit pending)
+      reached = search(links, control, group_of, sets, edit pending)
       group_of[control] = u32(sets.size)
       sets.push(reached)
     }
@@ -60,24 +60,25 @@ pub fn Groups.of(links: Links) -> Groups {
   Groups { group_of: group_of.map(group => group else panic("the hints have every control")), sets }
 }
 
-// For each control, one that it reaches and that's as late in `order` as one pass can find.
+// For each control, one that it reaches and that's as late in the order as one pass can find.
 //
 // The library lists a group backward from how a depth-first search enters it. So, as in Tarjan's
 // algorithm, each member but the last finds a later member.
-fn furthest_in(order: [u32], links: Links) -> List<u32> {
+fn furthest_in(hints: Components, links: Links) -> List<u32> {
   claim is_reached_by_each(result, links)
 
   var places = List.filled(links.count(), u32(0))
-  for place, control in order { places[control] = u32(place) }
+  for place, control in hints.order { places[control] = u32(place) }
 
   var furthest = List.filled_by(links.count(), control => u32(control))
   prove every from in 0..links.count() { reaches(links, from, from) } by {
     trips.reaches_itself(links, from)
   }
 
-  for from in order {
+  for from in hints.order {
     invariant is_reached_by_each(furthest, links)
 
+    if hints.members(hints.labels[from]).size == 1 { continue }
     for direction in Direction.all {
       invariant is_reached_by_each(furthest, links)
 
@@ -97,61 +98,89 @@ spec fn is_reached_by_each(targets: [u32], links: Links) -> Bool {
     and every from, to in targets { to < links.count() and reaches(links, from, to) }
 }
 
-// Sets `reached` to all that `start` reaches. It needn't go beyond a control that has a group.
+// All that `start` reaches. It needn't go beyond a control that has a group.
 fn search(
   links: Links,
   start: Size,
   group_of: [u32?],
   sets: [BitSet],
-  edit reached: BitSet,
   edit pending: List<Size>,
-) {
+) -> BitSet {
   proved require are_partly_of(group_of, sets, links), start < links.count()
-  claim is_reach_of(reached, links, start)
+  claim is_reach_of(result, links, start)
 
   proof trips.reaches_itself(links, start)
-  reached.clear()
-  reached.add(start)
+  var reached = BitSet.of([start])
   pending.clear()
   pending.push(start)
   while pending.pop() is some(from) {
     invariant reached.has(start)
-    invariant every at in pending { at < links.count() and reaches(links, start, at) }
+    invariant every at in pending { at < links.count() and reached.has(at) }
     invariant every at in 0..links.count() {
-      if reached.has(at) { reaches(links, start, at) }
-    }
-
-    invariant every at in 0..links.count() {
-      every key: Direction {
-        if reached.has(at) and not pending.has(at) { reached.has(press(links, at, key)) }
+      if reached.has(at) {
+        reaches(links, start, at) and (pending.has(at) or stays_in(reached, links, at))
       }
     }
 
-    prove every key: Direction { reaches(links, start, press(links, from, key)) } by {
+    // What a target reaches is reached from the start too, and nothing leads out of it.
+    prove every key: Direction { leads_on(links, start, press(links, from, key)) } by {
       trips.reaches_onward(links, start, from, key)
+      reached_controls_lead_on(links, start, press(links, from, key))
     }
 
-    if group_of[from] is some(group) {
-      prove every at in 0..links.count() {
-        every key: Direction {
-          if reaches(links, from, at) {
-            reaches(links, start, at) and reaches(links, from, press(links, at, key))
-          }
+    for done, direction in Direction.all {
+      invariant every key in Direction.all[..done] { reached.has(press(links, from, key)) }
+      invariant reached.has(start) and reached.has(from)
+      invariant every at in pending { at < links.count() and reached.has(at) }
+      invariant every at in 0..links.count() {
+        if reached.has(at) {
+          reaches(links, start, at)
+            and (at == from or pending.has(at) or stays_in(reached, links, at))
         }
-      } by {
-        trips.trips_join(links, start, from, at)
-        trips.reaches_onward(links, from, at, key)
       }
 
-      proof trips.reaches_itself(links, from)
-      reached.add_all(sets[group])
-      continue
-    }
+      to = links.target(from, direction) else continue
+      if reached.has(to) { continue }
 
-    for direction in Direction.all {
-      if links.target(from, direction) is some(to) and reached.add(to) { pending.push(to) }
+      if group_of[to] is some(group) {
+        reached.add_all(sets[group])
+      } else {
+        reached.add(to)
+        pending.push(to)
+      }
     }
   }
 
   proof trips.trips_stay_in_set(links, reached, start)
+  reached
+}
+
+spec fn stays_in(set: BitSet, links: Links, control: Size) -> Bool {
+  every key: Direction { set.has(press(links, control, key)) }
+}
+
+spec fn leads_on(links: Links, start: Size, via: Size) -> Bool {
+  reaches(links, via, via) and every at in 0..links.count() {
+    if reaches(links, via, at) {
+      reaches(links, start, at)
+        and every key: Direction { reaches(links, via, press(links, at, key)) }
+    }
+  }
+}
+
+proof fn reached_controls_lead_on(links: Links, start: Size, via: Size) {
+  require reaches(links, start, via)
+  claim leads_on(links, start, via)
+
+  trips.reaches_itself(links, via)
+  prove every at in 0..links.count() {
+    every key: Direction {
+      if reaches(links, via, at) {
+        reaches(links, start, at) and reaches(links, via, press(links, at, key))
+      }
+    }
+  } by {
+    trips.trips_join(links, start, via, at)
+    trips.reaches_onward(links, via, at, key)
+  }
 }

@@ -68,24 +68,24 @@ pub fn Reach.make_safe(edit self, change: Change) {
   claim @links == (old @links).changed(change.from, change.direction, change.to)
 
   proof safety.safe_change_adds_trips(@links, change.from, change.direction, change.to)
-  prove every from in 0..@links.count() {
-    every to in 0..@links.count() {
-      if reaches(@links, from, change.to) and reaches(@links, change.to, to) {
-        reaches(@links, from, to)
-      }
-    }
-  } by {
-    trips.trips_join(@links, from, change.to, to)
-  }
-
-  gained = copy @reached_from(change.to)
+  proof trips.all_trips_join(@links)
+  gained = only_in(@reached_from(change.to), @reached_from(change.from))
   add_to_sets(edit @groups.sets, change.from, change.to, gained)
   move_way_in(edit @ways_in, @links, change.from, change.direction, change.to)
   @links = @links.changed(change.from, change.direction, change.to)
 }
 
+// The set is built anew, since it's then no longer than it has to be, and so is quick to add.
+fn only_in(set: BitSet, other: BitSet) -> BitSet {
+  claim every at: Size { result.has(at) == (set.has(at) and not other.has(at)) }
+
+  var rest = copy set
+  rest.remove_all(other)
+  BitSet.of(rest.list())
+}
+
 // Adds `gained` to each set that has `from` and lacks `to`.
-fn add_to_sets(edit sets: List<BitSet>, from: Size, to: Size, gained: BitSet) {
+fn add_to_sets(edit sets: [BitSet], from: Size, to: Size, gained: BitSet) {
   claim sets.size == (old sets).size and every group, was in old sets {
     every at: Size {
       sets[group].has(at) == (was.has(at) or (was.has(from) and not was.has(to) and gained.has(at)))

@@ -104,7 +104,7 @@ Trial is Wiring {
   spec fn rects(self) -> [Rect] { @arrows.rects }
   spec fn pins(self) -> Pins { @arrows.pins }
   fn links(self) -> read Links { @reach.links }
-  fn best_change(edit self, from: Size) -> Change? { @cheapest_safe(from) }
+  inline fn best_change(edit self, from: Size) -> Change? { @cheapest_safe(from) }
   fn twin_offer(edit self, _from: Size) -> Offer { :unknown }
 
   fn make(edit self, change: Change) {
@@ -119,7 +119,7 @@ spec fn Trial.has_only_learned(self, before: Trial) -> Bool {
 }
 
 // The cheapest change to any of one control's arrows that's both useful and safe.
-fn Trial.cheapest_safe(edit self, from: Size) -> Change? {
+inline fn Trial.cheapest_safe(edit self, from: Size) -> Change? {
   claim @has_only_learned(old self)
   claim if succeeds and result is some(change) {
     change.from == from and is_worth_making(@arrows.rects, @arrows.pins, @reach.links, change)

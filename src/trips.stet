@@ -120,6 +120,18 @@ pub proof fn trips_join(links: Links, from: Size, via: Size, to: Size) {
   }
 }
 
+pub proof fn all_trips_join(links: Links) {
+  claim every from in 0..links.count() {
+    every via in 0..links.count() {
+      every to in 0..links.count() {
+        if reaches(links, from, via) and reaches(links, via, to) { reaches(links, from, to) }
+      }
+    }
+  } by {
+    trips_join(links, from, via, to)
+  }
+}
+
 pub proof fn both_reach_the_same(links: Links, first: Size, second: Size) {
   require reaches(links, first, second), reaches(links, second, first)
   claim every to in 0..links.count() {
