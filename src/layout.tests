@@ -1,3 +1,9 @@
+import unicode
+import ./controls { Control, Id }
+import ./geometry { Direction }
+import ./ids { DuplicateId, UnclearId }
+import ./written_pins { BadPin, Pin }
+
 const save = `{"id": "save", "x": -5, "y": 2, "width": 30, "height": 10}`
 const undo = `{"id": "undo", "x": 40, "y": 2, "width": 30, "height": 10, "disabled": true}`
 
@@ -140,13 +146,13 @@ test "pins in force name enabled controls by position, and keep their order" {
   layout =
     pinning([pin("open", :left, "save"), pin("save", :up, "(none)"), pin("save", :right, "open")])
   expect layout.pins.into_list() == [((1, :left), 0), ((0, :up), none), ((0, :right), 1)]
-  expect layout.set_aside.is_empty()
+  expect layout.set_aside().is_empty()
 }
 
 test "a pin from or to a disabled control is set aside, whichever way it leads" {
   pins = [pin("undo", :up, "(none)"), pin("save", :left, "undo"), pin("undo", :down, "open")]
   layout = pinning(pins)
-  expect layout.pins.is_empty() and layout.set_aside == pins
+  expect layout.pins.is_empty() and layout.set_aside() == pins
 }
 
 test "a pin with an id that no control has is refused, even if it would be set aside" {

@@ -4,12 +4,15 @@
 import cli
 import io
 import json
-import ./layout { BadPin, DuplicateId, Layout, Pin, UnclearId, centers_differ }
+import ./controls { centers_differ }
+import ./ids { DuplicateId, UnclearId }
+import ./layout { Layout }
 import ./links { WrongLink }
 import ./old_focus { BadAnswer }
 import ./report { Refusal, Report }
 import ./survey
 import ./trips { is_connected }
+import ./written_pins { BadPin, Pin }
 
 // Rewires a screen's arrow keys so that every control can be reached and left.
 data Options {

@@ -1,7 +1,7 @@
 // These tests run the real main, with the real Rust module, on a simulated machine.
 import server/scenarios { CommandResult, run_command, start_command, write_file }
+import ./controls { Control }
 import ./geometry { Direction, Rect }
-import ./layout { Control }
 import ./links { Links, Neighbors }
 import ./model
 import ./old_focus { OldFocus }
@@ -12,6 +12,7 @@ import ./screens {
   Tile, card_rects, piled_rects, random_pins, rects_of, scattered_tiles, separate_rects_of,
   stacked_rects, with_own_centers,
 }
+import ./written_pins { Pin }
 
 const sign_in: Str = embed "../examples/sign-in.json"
 const sign_in_report: Str = embed "../examples/sign-in.txt"

@@ -1,9 +1,10 @@
 // Reads a printed report as a user would, by its ids, and holds all of it against the model.
+import ./controls { Control }
 import ./geometry { Direction, Rect }
-import ./layout { Control, Pin }
 import ./links { Links, Neighbors }
 import ./model
 import ./pins { Pins }
+import ./written_pins { Pin }
 
 // A section's title, and then its lines, with one space between their words.
 type Lines = List<Text>

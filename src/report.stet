@@ -2,9 +2,11 @@
 import json { Json }
 import unicode { Align }
 import ./bypasses { loses_a_trip }
+import ./controls { centers_differ }
 import ./detours { has_no_detour, makes_no_detour, most_presses, with_detours_ended }
 import ./geometry { Direction }
-import ./layout { Layout, Pin, centers_differ, no_link }
+import ./ids { no_link }
+import ./layout { Layout }
 import ./links { Links }
 import ./obstacles { Obstacle, obstacles }
 import ./old_focus { OldFocus, old_links }
@@ -14,6 +16,7 @@ import ./rewire { rewire }
 import ./routes { presses_from }
 import ./survey { Tally, Trouble }
 import ./trips { is_connected, keeps_trips }
+import ./written_pins { Pin }
 
 // A screen's old and new links. Its claims are the rules in NOTES.md, so no report can break them.
 pub type Report {
@@ -123,7 +126,7 @@ pub fn Refusal.render(self, layout: Layout) -> Text {
 // out.
 pub fn Report.render(self, start: Size?) -> Text {
   var sections: List<Section> = [@links_section()]
-  if not @layout.pins.is_empty() or not @layout.set_aside.is_empty() {
+  if not @layout.written.is_empty() {
     sections.push(@arrows_section("Pinned links", @layout.pins.keys()))
     sections.push(@set_aside_section())
   }
@@ -311,7 +314,7 @@ fn Report.set_aside_section(self) -> Section {
   Section {
     title: "Pins set aside",
     header: ["control", "arrow", "pinned"],
-    rows: @layout.set_aside.map(pin => [pin.from, pin.arrow.name, pin.to]),
+    rows: @layout.set_aside().map(pin => [pin.from, pin.arrow.name, pin.to]),
   }
 }
 
