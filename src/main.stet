@@ -10,7 +10,9 @@ import ./layout { Layout }
 import ./links { WrongLink }
 import ./old_focus { BadAnswer }
 import ./report { Refusal, Report }
+import ./saving { PinList, Saved, is_replaced }
 import ./survey
+import ./tables { render_refusal, render_report }
 import ./trips { is_connected }
 import ./written_pins { BadPin, Pin }
 
@@ -87,7 +89,7 @@ fn make_report(layout: Layout, two_way: Bool) -> Report {
         )
       }
       Refusal(refusal) => {
-        print(refusal.render(layout))
+        print(render_refusal(refusal, layout))
         fail Failure.pins_refused
       }
     }
@@ -101,51 +103,69 @@ fn warn_not_saved(pin: Pin) {
   Log.line(line)
 }
 
-fn output_of(report: Report, start: Size?, as_pins: Bool) -> Text {
+// What to print, and the pins to warn of first.
+data Output { text: Text, not_saved: List<Pin> = [] }
+
+fn output_of(report: Report, start: Size?, as_pins: Bool) -> Output {
   claim as_pins
-    or any Report.render(rendered, _) returned text { rendered == report and result == text }
+    or any render_report(rendered, _) returned text { rendered == report and result.text == text }
 
   claim not as_pins
-    or any Report.render_as_pins(rendered) returned text { rendered == report and result == text }
+    or any Saved.of(source) returned saved {
+      source == report
+        and any PinList.text(list) returned text { list == saved.list and result.text == text }
+    }
 
-  // `Report.as_pins` saves every pin that isn't replaced, so none is lost without a warning.
-  claim not as_pins or every written in report.layout.written {
-    if report.is_replaced(written) { warn_not_saved(pin: written) called }
+  claim not as_pins or every pin in report.layout.written {
+    if is_replaced(report, pin) { result.not_saved.has(pin) }
   }
 
-  if not as_pins { return report.render(start) }
+  if not as_pins { return Output { text: render_report(report, start) } }
 
-  (_, replaced) = report.split_pins()
-  for at, pin in replaced {
-    invariant every earlier in 0..at { warn_not_saved(pin: replaced[earlier]) called }
+  saved = Saved.of(report)
+  Output { text: saved.list.text(), not_saved: saved.replaced }
+}
+
+fn warn_of_all(not_saved: [Pin]) {
+  claim every unsaved in not_saved { warn_not_saved(pin: unsaved) called }
+
+  for at, pin in not_saved {
+    invariant every earlier in 0..at { warn_not_saved(pin: not_saved[earlier]) called }
 
     warn_not_saved(pin)
   }
-
-  report.render_as_pins()
 }
 
 // Returns whether the new links connect everything.
 fn run(options: Options) -> Bool {
+  // `Saved.of` saves every pin that isn't replaced, so none is lost without a warning.
+  claim after output_of(report, _, as_pins) returned _ {
+    not as_pins or every written in report.layout.written {
+      if is_replaced(report, written) { warn_not_saved(pin: written) called }
+    }
+  }
+
   layout = read_layout(options.file)
   start = find_start(layout, options.from)
   report = make_report(layout, options.two_way)
-  print(output_of(report, start, options.as_pins))
+  output = output_of(report, start, options.as_pins)
+  warn_of_all(output.not_saved)
+  print(output.text)
   survey.stranded(report.after).is_empty()
 }
 
 fn main() -> u8 {
   // Exit code 0 promises that the printed links connect everything, unless it follows `--help`.
   claim if result == 0 {
-    cli.read<Options> failed _ or any output_of(report, _, _) returned text {
-      io.printed() == text.bytes and is_connected(report.after)
+    cli.read<Options> failed _ or any output_of(report, _, _) returned output {
+      io.printed() == output.text.bytes and is_connected(report.after)
     }
   }
 
   // Exit code 1 says that they don't, and that two enabled controls share a center.
   claim if result == 1 {
-    any output_of(report, _, _) returned text {
-      io.printed() == text.bytes
+    any output_of(report, _, _) returned output {
+      io.printed() == output.text.bytes
         and not is_connected(report.after)
         and not centers_differ(report.layout.enabled)
     }
@@ -153,7 +173,7 @@ fn main() -> u8 {
 
   // Exit code 5 comes with the table of pins in the way, and no links.
   claim if result == 5 {
-    any Refusal.render returned text { io.printed() == text.bytes }
+    any render_refusal returned text { io.printed() == text.bytes }
   }
 
   // What's printed is the report on the layout that was read.

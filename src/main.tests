@@ -314,7 +314,6 @@ test "saving gives the same exit codes and refusals as the report" with scenario
   })
 }
 
-data Saved is json.Json { pins: List<Pin> }
 data LayoutFile is json.Json { controls: List<Control>, pins: List<Pin> = [] }
 
 test "a saved id is the one that was given, however a table would show it" with scenarios {
@@ -328,7 +327,7 @@ test "a saved id is the one that was given, however a table would show it" with 
   with_tool(() => {
     outcome = run_command("--as-pins", input: sign_in.replace(`"forgot"`, json.quote(id)))
     expect outcome.exit_code == 0 and outcome.stdout.lines().size == 1
-    expect json.decode_strict<Saved>(outcome.stdout).pins == [pin("password", :down, id)]
+    expect json.decode_strict<PinList>(outcome.stdout).pins == [pin("password", :down, id)]
   })
 }
 
@@ -376,10 +375,11 @@ test "pinning both arrows insists on it, where pinning one would undo the other"
   (there, back) = (pin("photo", :up, "title"), pin("title", :down, "photo"))
   with_tool(() => {
     both = run_pinned("--two-way --as-pins", controls, pin_list([there, back]))
-    expect both.exit_code == 0 and json.decode_strict<Saved>(both.stdout).pins[..2] == [there, back]
+    expect both.exit_code == 0
+      and json.decode_strict<PinList>(both.stdout).pins[..2] == [there, back]
 
     one = run_pinned("--two-way --as-pins", controls, pin_list([back]))
-    expect one.exit_code == 0 and not json.decode_strict<Saved>(one.stdout).pins.has(there)
+    expect one.exit_code == 0 and not json.decode_strict<PinList>(one.stdout).pins.has(there)
   })
 }
 
@@ -431,7 +431,7 @@ fn card_row(count: Size) -> List<Control> {
   controls
 }
 
-fn pin_list(pins: [Pin]) -> Text { "{json.encode(Saved { pins: copy pins })}\n" }
+fn pin_list(pins: [Pin]) -> Text { "{json.encode(PinList { pins: copy pins })}\n" }
 
 test "in a row of cards, the next photo is 4 presses away, however long the row is" with scenarios {
   with_tool(() => {
@@ -649,8 +649,8 @@ fn checked_saved_run(controls: [Control], written: [Pin], two_way: Bool) -> Int 
   has_own_centers = with_own_centers(rects).size == rects.size
 
   option = if two_way { "--two-way" } else { "" }
-  outcome = run_pinned(option, controls, json.encode(Saved { pins: written }))
-  saved = run_pinned("--as-pins {option}", controls, json.encode(Saved { pins: written }))
+  outcome = run_pinned(option, controls, json.encode(PinList { pins: written }))
+  saved = run_pinned("--as-pins {option}", controls, json.encode(PinList { pins: written }))
   if model.loses_a_trip(before, chosen) or (has_own_centers and not model.connects_all(chosen)) {
     reader.check_refusal(outcome.stdout, ids, rects, pins, chosen)
     expect outcome == pins_refusal(outcome.stdout) and saved == outcome
