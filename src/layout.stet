@@ -43,7 +43,7 @@ pub fn Layout.of(controls: [Control], written: [Pin]) -> Layout {
   Layout { enabled, disabled, written, pins: place_pins(written, enabled, disabled) }
 }
 
-data LayoutFile is Json { controls: List<Control>, pins: List<Pin> = [] }
+pub data LayoutFile is Json { controls: List<Control>, pins: List<Pin> = [] }
 
 // Unknown fields are refused, since a misspelled "disabled" would leave its control enabled.
 pub fn Layout.parse(source: [u8]) -> Layout {

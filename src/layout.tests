@@ -1,7 +1,7 @@
 import unicode
 import ./controls { Control, Id }
-import ./geometry { Direction }
 import ./ids { DuplicateId, UnclearId }
+import ./screens { pin }
 import ./written_pins { BadPin, Pin }
 
 const save = `{"id": "save", "x": -5, "y": 2, "width": 30, "height": 10}`
@@ -139,8 +139,6 @@ fn parse_pins(pins: Str) -> Layout {
 }
 
 fn pinning(pins: [Pin]) -> Layout { parse_pins(json.encode(copy pins)) }
-
-fn pin(from: Str, arrow: Direction, to: Str) -> Pin { Pin { from, arrow, to } }
 
 test "pins in force name enabled controls by position, and keep their order" {
   layout =

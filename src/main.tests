@@ -1,7 +1,8 @@
 // These tests run the real main, with the real Rust module, on a simulated machine.
 import server/scenarios { CommandResult, run_command, start_command, write_file }
 import ./controls { Control }
-import ./geometry { Direction, Rect }
+import ./geometry { Rect }
+import ./layout { LayoutFile }
 import ./links { Links, Neighbors }
 import ./model
 import ./old_focus { OldFocus }
@@ -9,28 +10,8 @@ import ./pins { Pins }
 import ./reader
 import ./rewire { rewire }
 import ./screens {
-  Tile, card_rects, piled_rects, random_pins, rects_of, scattered_tiles, separate_rects_of,
+  Tile, card_rects, piled_rects, pin, random_pins, rects_of, scattered_tiles, separate_rects_of,
   stacked_rects, with_own_centers,
-}
-import ./written_pins { Pin }
-
-const sign_in: Str = embed "../examples/sign-in.json"
-const sign_in_report: Str = embed "../examples/sign-in.txt"
-
-fn with_tool(scene: fn()) {
-  scenarios.run(main, autostart: false, files: [("sign-in.json", sign_in)], scene)
-}
-
-fn refusal(message: Str) -> CommandResult {
-  CommandResult { exit_code: 2, stderr: "arrows: {message}\n" }
-}
-
-test "the example is read from a file or from standard input" with scenarios {
-  with_tool(() => {
-    expect run_command("sign-in.json") == CommandResult { stdout: sign_in_report }
-    expect run_command("", input: sign_in) == CommandResult { stdout: sign_in_report }
-    expect run_command("-", input: sign_in) == CommandResult { stdout: sign_in_report }
-  })
 }
 
 const examples = embed "../examples/"
@@ -43,35 +24,100 @@ fn example(file: Str) -> Text {
   panic("there's no such example")
 }
 
+fn example_layout(name: Str) -> LayoutFile {
+  json.decode_strict<LayoutFile>(example("{name}.json"))
+}
+
+// An example's controls, with these pins in place of its own.
+fn example_with(name: Str, pins: [Pin]) -> LayoutFile {
+  LayoutFile { ..example_layout(name), pins }
+}
+
+// The sign-in example, with one control renamed.
+fn sign_in_renamed(old_id: Str, new_id: Str) -> LayoutFile {
+  var layout = example_layout("sign-in")
+  for edit control in layout.controls {
+    if control.id == old_id { control.id = new_id }
+  }
+
+  layout
+}
+
+// The machine has the file sign-in.json.
+fn with_tool(scene: fn()) {
+  sign_in = example("sign-in.json")
+  scenarios.run(main, autostart: false, files: [("sign-in.json", sign_in.bytes)], scene)
+}
+
+fn run_example(arguments: Str, name: Str) -> CommandResult {
+  run_command(arguments, input: example("{name}.json"))
+}
+
+fn run_layout(arguments: Str, layout: LayoutFile) -> CommandResult {
+  run_command(arguments, input: json.encode(layout))
+}
+
 // examples/NAME.json gives exit code 0, and the report in examples/NAME.txt.
-fn expect_connected(name: Str) {
+fn expect_example(name: Str, arguments: Str = "") {
   with_tool(() => {
-    expect run_command("", input: example("{name}.json"))
-      == CommandResult { stdout: example("{name}.txt") }
+    expect run_example(arguments, name) == CommandResult { stdout: example("{name}.txt") }
+  })
+}
+
+// What `--as-pins` prints for these pins, and the pins in what it printed.
+fn pin_list(pins: [Pin]) -> Text { "\{\"pins\":{json.encode(copy pins)}}\n" }
+fn saved_pins(printed: Str) -> List<Pin> { json.decode_strict<PinList>(printed).pins }
+
+fn bad_input(message: Str) -> CommandResult {
+  CommandResult { exit_code: 2, stderr: "arrows: {message}\n" }
+}
+
+fn still_stranded(printed: Str) -> CommandResult {
+  stderr = "arrows: some controls are still stranded\n"
+  CommandResult { exit_code: 1, stdout: printed, stderr }
+}
+
+fn pins_refusal(in_the_way: Str) -> CommandResult {
+  stderr = "arrows: pins refused: a trip is lost or a control is stranded\n"
+  CommandResult { exit_code: 5, stdout: in_the_way, stderr }
+}
+
+fn not_saved(pin: Pin) -> Text {
+  "arrows: warning: the {pin.arrow.name} pin from {pin.from} to {pin.to} isn't saved,"
+    + " since it's set aside and that arrow has changed\n"
+}
+
+test "the example is read from a file or from standard input" with scenarios {
+  with_tool(() => {
+    expect run_command("sign-in.json") == CommandResult { stdout: example("sign-in.txt") }
+    expect run_command("", input: example("sign-in.json"))
+      == CommandResult { stdout: example("sign-in.txt") }
+    expect run_command("-", input: example("sign-in.json"))
+      == CommandResult { stdout: example("sign-in.txt") }
   })
 }
 
 test "Right from a search field leads to the clear button inside it" with scenarios {
-  expect_connected("search")
+  expect_example("search")
 }
 
-test "five controls in a pile are all connected" with scenarios { expect_connected("pile") }
+test "five controls in a pile are all connected" with scenarios { expect_example("pile") }
 
 test "a button on a card is linked in the direction in which its center is furthest"
     with scenarios {
-  expect_connected(each("card-corner", "card-bottom", "tile"))
+  expect_example(each("card-corner", "card-bottom", "tile"))
 }
 
 test "a change that a later one makes needless is undone" with scenarios {
-  expect_connected("needless-change")
+  expect_example("needless-change")
 }
 
 test "a risky change is kept once other changes win back what it cut off" with scenarios {
-  expect_connected("risky-change")
+  expect_example("risky-change")
 }
 
 test "a clear button that's disabled, or connected already, gets no new link" with scenarios {
-  expect_connected(each("search-disabled", "search-connected"))
+  expect_example(each("search-disabled", "search-connected"))
 }
 
 test "keypresses can be counted from any enabled control" with scenarios {
@@ -79,71 +125,69 @@ test "keypresses can be counted from any enabled control" with scenarios {
     expect run_command("--from register sign-in.json")
       == CommandResult { stdout: example("sign-in-from-register.txt") }
     expect run_command("--from passkey sign-in.json")
-      == refusal("--from: no enabled control has the id passkey")
+      == bad_input("--from: no enabled control has the id passkey")
   })
 }
 
 test "a button in the exact middle of a video is named, and the exit code is 1" with scenarios {
   with_tool(() => {
-    expect run_command("", input: example("video.json")) == CommandResult {
-      exit_code: 1,
-      stdout: example("video.txt"),
-      stderr: "arrows: some controls are still stranded\n",
-    }
+    expect run_example("", "video") == still_stranded(example("video.txt"))
   })
 }
 
 test "a control that can be left but not reached also gives exit code 1" with scenarios {
-  input = `{"controls": [{"id": "field", "x": 0, "y": 0, "width": 200, "height": 30},`
-    + `{"id": "clear", "x": 90, "y": 5, "width": 20, "height": 20},`
-    + `{"id": "go", "x": 220, "y": 0, "width": 40, "height": 30}]}`
+  controls: List<Control> = [
+    Control { id: "field", x: 0, y: 0, width: 200, height: 30 },
+    Control { id: "clear", x: 90, y: 5, width: 20, height: 20 },
+    Control { id: "go", x: 220, y: 0, width: 40, height: 30 },
+  ]
 
   with_tool(() => {
-    outcome = run_command("", input: input)
-    expect outcome.exit_code == 1 and outcome.stderr == "arrows: some controls are still stranded\n"
+    outcome = run_layout("", LayoutFile { controls })
+    expect outcome == still_stranded(outcome.stdout)
     expect outcome.stdout.contains("Stranded by the new links\n  clear  no way in\n\n")
   })
 }
 
 test "a screen with nothing enabled has nothing stranded" with scenarios {
-  input = `{"controls": [{"id": "a", "x": 0, "y": 0, "width": 1, "height": 1, "disabled": true}]}`
+  disabled = Control { id: "a", x: 0, y: 0, width: 1, height: 1, disabled: true }
   with_tool(() => {
-    outcome = run_command("", input: input)
+    outcome = run_layout("", LayoutFile { controls: [disabled] })
     expect outcome.exit_code == 0 and outcome.stdout.starts_with("Links: none\n")
     expect outcome.stdout.ends_with("Disabled\n  a\n")
   })
 }
 
 test "with nothing enabled, the report still lists the pins that are set aside" with scenarios {
-  expect_connected("nothing-enabled")
+  expect_example("nothing-enabled")
 }
 
 test "an id can't send control characters to the terminal" with scenarios {
   with_tool(() => {
-    outcome = run_command("", input: sign_in.replace("email", `e\n\u001bil`))
-    expect outcome.stdout == sign_in_report.replace("email", "e\u{fffd}\u{fffd}il")
+    outcome = run_layout("", sign_in_renamed("email", "e\n\u{1b}il"))
+    expect outcome.stdout == example("sign-in.txt").replace("email", "e\u{fffd}\u{fffd}il")
   })
 }
 
 test "bad input is refused with a reason" with scenarios {
   with_tool(() => {
-    expect run_command("missing") == refusal(`"missing": no such file or folder`)
-    expect run_command("", input: "") == refusal("must be JSON, but is empty")
-    expect run_command("", input: sign_in.replace("forgot", "email"))
-      == refusal("two controls have the id email")
-    expect run_command("", input: sign_in.replace("forgot", "passkey "))
-      == refusal(`the ids "passkey " and passkey would print alike`)
-    expect run_command("", input: sign_in.replace("forgot", "(none) "))
-      == refusal(`the id "(none) " would be mistaken for another, or for no link`)
-    expect run_command("", input: sign_in.replace("100", "0"))
-      == refusal(`"controls[2].width": must be at least 1`)
+    expect run_command("missing") == bad_input(`"missing": no such file or folder`)
+    expect run_command("", input: "") == bad_input("must be JSON, but is empty")
+    expect run_layout("", sign_in_renamed("forgot", "email"))
+      == bad_input("two controls have the id email")
+    expect run_layout("", sign_in_renamed("forgot", "passkey "))
+      == bad_input(`the ids "passkey " and passkey would print alike`)
+    expect run_layout("", sign_in_renamed("forgot", "(none) "))
+      == bad_input(`the id "(none) " would be mistaken for another, or for no link`)
+    expect run_command("", input: example("sign-in.json").replace("100", "0"))
+      == bad_input(`"controls[2].width": must be at least 1`)
   })
 }
 
 test "an id that hides a zero-width space can't pass for a disabled control's" with scenarios {
   with_tool(() => {
-    expect run_command("", input: sign_in.replace("forgot", "passkey\u{200b}"))
-      == refusal("the ids \"passkey\u{200b}\" and passkey would print alike")
+    expect run_layout("", sign_in_renamed("forgot", "passkey\u{200b}"))
+      == bad_input("the ids \"passkey\u{200b}\" and passkey would print alike")
   })
 }
 
@@ -152,19 +196,20 @@ fn run_with_ids(ids: [Str]) -> CommandResult {
     Control { id: ids[at], x: 0, y: i32(40 * at), width: 100, height: 30 }
   })
 
-  run_pinned("", controls, pin_list([]))
+  run_layout("", LayoutFile { controls })
 }
 
 test "an id with two spaces in a row can't pass for two columns" with scenarios {
   with_tool(() => {
     expect run_with_ids(["x", "a  b", "b"])
-      == refusal(`the id "a  b" has spaces in a row, so it would read as two columns`)
+      == bad_input(`the id "a  b" has spaces in a row, so it would read as two columns`)
   })
 }
 
 test "an id with a space after it is named, and not just the one that it's like" with scenarios {
   with_tool(() => {
-    expect run_with_ids(["save ", "save"]) == refusal(`the ids "save " and save would print alike`)
+    expect run_with_ids(["save ", "save"])
+      == bad_input(`the ids "save " and save would print alike`)
   })
 }
 
@@ -175,80 +220,63 @@ test "of any two ids that would print alike, both are named" with scenarios {
       for second in alike {
         if first == second { continue }
         expect run_with_ids([first, "x", second])
-          == refusal("the ids \"{first}\" and \"{second}\" would print alike")
+          == bad_input("the ids \"{first}\" and \"{second}\" would print alike")
       }
     }
   })
 }
 
-fn pin(from: Str, arrow: Direction, to: Str) -> Pin { Pin { from, arrow, to } }
-
-fn sign_in_with(pins: [Pin]) -> Text {
-  sign_in.replace(`"controls"`, `"pins": ` + json.encode(copy pins) + `, "controls"`)
-}
-
 test "a bad pin is refused, with its control" with scenarios {
   with_tool(() => {
-    expect run_command("", input: sign_in_with([pin("password", :up, "register")]))
-      == refusal("the up pin from password: its target register doesn't lie in that direction")
-    expect run_command("", input: sign_in_with([pin("password", :up, "mail")]))
-      == refusal("the up pin from password: no control has the id mail")
-    expect run_command("", input: sign_in_with(List.filled(2, pin("passkey", :left, "(none)"))))
-      == refusal("the left pin from passkey: that arrow is pinned already")
+    expect run_layout("", example_with("sign-in", [pin("password", :up, "register")]))
+      == bad_input("the up pin from password: its target register doesn't lie in that direction")
+    expect run_layout("", example_with("sign-in", [pin("password", :up, "mail")]))
+      == bad_input("the up pin from password: no control has the id mail")
+    expect run_layout("", example_with("sign-in", List.filled(2, pin("passkey", :left, "(none)"))))
+      == bad_input("the left pin from passkey: that arrow is pinned already")
   })
 }
 
 test "an empty list of pins changes nothing" with scenarios {
+  layout = example_with("sign-in", [])
+  expect json.encode(layout).contains(`"pins":[]`)
   with_tool(() => {
-    expect run_command("", input: sign_in_with([])) == CommandResult { stdout: sign_in_report }
+    expect run_layout("", layout) == CommandResult { stdout: example("sign-in.txt") }
   })
 }
 
 test "pins that leave everything connected change nothing else" with scenarios {
-  with_tool(() => {
-    expect run_command("--from mail2", input: example("inbox.json"))
-      == CommandResult { stdout: example("inbox.txt") }
-  })
+  expect_example("inbox", "--from mail2")
 }
 
 test "a pin that agrees with the old link vetoes a change" with scenarios {
-  expect_connected("sign-in-veto")
+  expect_example("sign-in-veto")
 }
 
 test "connected links are mended around pins that break them" with scenarios {
-  expect_connected("toolbar")
+  expect_example("toolbar")
 }
 
 test "the arrow of a pin that's set aside counts as unpinned" with scenarios {
-  expect_connected("sign-in-set-aside")
+  expect_example("sign-in-set-aside")
 }
 
 test "with a shared center, pins that lose no trip still give exit code 1" with scenarios {
   with_tool(() => {
-    expect run_command("", input: example("video-pinned.json")) == CommandResult {
-      exit_code: 1,
-      stdout: example("video-pinned.txt"),
-      stderr: "arrows: some controls are still stranded\n",
-    }
+    expect run_example("", "video-pinned") == still_stranded(example("video-pinned.txt"))
   })
-}
-
-fn pins_refusal(in_the_way: Str) -> CommandResult {
-  stderr = "arrows: pins refused: a trip is lost or a control is stranded\n"
-  CommandResult { exit_code: 5, stdout: in_the_way, stderr }
 }
 
 test "pins that strand a control are refused, with those in the way" with scenarios {
   with_tool(() => {
-    expect run_command("", input: example("sign-in-refused.json"))
-      == pins_refusal(example("sign-in-refused.txt"))
+    expect run_example("", "sign-in-refused") == pins_refusal(example("sign-in-refused.txt"))
   })
 }
 
 test "pins that lose an old trip are refused, even with a shared center" with scenarios {
-  input = example("video-pinned.json").replace(`"to": "video"`, `"to": "play"`)
+  layout = example_with("video-pinned", [pin("share", :up, "play")])
   with_tool(() => {
-    expect run_command("", input: input) == pins_refusal("""
+    expect run_layout("", layout) == pins_refusal("""
       Pins in the way
         control  arrow  pinned  unreached
         share    up     play    video
@@ -258,7 +286,7 @@ test "pins that lose an old trip are refused, even with a shared center" with sc
 }
 
 test "all pins are saved, in force or set aside, and then the changed links" with scenarios {
-  input = sign_in_with([
+  layout = example_with("sign-in", [
     pin("register", :down, "(none)"),
     pin("sign-in", :down, "passkey"),
     pin("password", :down, "sign-in"),
@@ -270,19 +298,14 @@ test "all pins are saved, in force or set aside, and then the changed links" wit
     + `{"from":"sign-in","arrow":"up","to":"forgot"}]}`
 
   with_tool(() => {
-    expect run_command("--as-pins", input: input) == CommandResult { stdout: "{saved}\n" }
+    expect run_layout("--as-pins", layout) == CommandResult { stdout: "{saved}\n" }
   })
-}
-
-fn not_saved(pin: Pin) -> Text {
-  "arrows: warning: the {pin.arrow.name} pin from {pin.from} to {pin.to} isn't saved,"
-    + " since it's set aside and that arrow has changed\n"
 }
 
 test "a pin that's set aside gives way to a change of its arrow, with a warning" with scenarios {
   (overtaken, kept) = (pin("password", :down, "passkey"), pin("passkey", :down, "email"))
   with_tool(() => {
-    expect run_command("--as-pins", input: sign_in_with([overtaken, kept])) == CommandResult {
+    expect run_layout("--as-pins", example_with("sign-in", [overtaken, kept])) == CommandResult {
       stdout: pin_list([kept, pin("password", :down, "forgot")]),
       stderr: not_saved(overtaken),
     }
@@ -291,30 +314,23 @@ test "a pin that's set aside gives way to a change of its arrow, with a warning"
 
 test "a pin that's set aside gives way to a return link, with a warning" with scenarios {
   with_tool(() => {
-    expect run_command("--two-way --as-pins", input: example("search-set-aside.json"))
-      == CommandResult {
-        stdout: pin_list([pin("search", :right, "clear"), pin("clear", :left, "search")]),
-        stderr: not_saved(pin("clear", :left, "back")),
-      }
+    expect run_example("--two-way --as-pins", "search-set-aside") == CommandResult {
+      stdout: pin_list([pin("search", :right, "clear"), pin("clear", :left, "search")]),
+      stderr: not_saved(pin("clear", :left, "back")),
+    }
   })
 }
 
 test "saving gives the same exit codes and refusals as the report" with scenarios {
   with_tool(() => {
-    expect run_command("--as-pins", input: example("video.json")) == CommandResult {
-      exit_code: 1,
-      stdout: `{"pins":[]}` + "\n",
-      stderr: "arrows: some controls are still stranded\n",
-    }
+    expect run_example("--as-pins", "video") == still_stranded(`{"pins":[]}` + "\n")
 
-    expect run_command("--as-pins", input: example("sign-in-refused.json"))
+    expect run_example("--as-pins", "sign-in-refused")
       == pins_refusal(example("sign-in-refused.txt"))
     expect run_command("--as-pins --from passkey sign-in.json")
-      == refusal("--from: no enabled control has the id passkey")
+      == bad_input("--from: no enabled control has the id passkey")
   })
 }
-
-data LayoutFile is json.Json { controls: List<Control>, pins: List<Pin> = [] }
 
 test "a saved id is the one that was given, however a table would show it" with scenarios {
   id = each(
@@ -325,17 +341,9 @@ test "a saved id is the one that was given, however a table would show it" with 
     "保存🙂",
   )
   with_tool(() => {
-    outcome = run_command("--as-pins", input: sign_in.replace(`"forgot"`, json.quote(id)))
+    outcome = run_layout("--as-pins", sign_in_renamed("forgot", id))
     expect outcome.exit_code == 0 and outcome.stdout.lines().size == 1
-    expect json.decode_strict<PinList>(outcome.stdout).pins == [pin("password", :down, id)]
-  })
-}
-
-// With `--two-way`, examples/two-way-NAME.json gives exit code 0 and examples/two-way-NAME.txt.
-fn expect_two_way(name: Str, options: Str = "") {
-  with_tool(() => {
-    expect run_command("--two-way {options}", input: example("two-way-{name}.json"))
-      == CommandResult { stdout: example("two-way-{name}.txt") }
+    expect saved_pins(outcome.stdout) == [pin("password", :down, id)]
   })
 }
 
@@ -345,52 +353,48 @@ test "with --two-way, Left from the clear button goes back, and that's saved too
 
   with_tool(() => {
     expect run_command("--help").stdout.contains("  --two-way  let the opposite arrow go back")
-    expect run_command("--two-way", input: example("search.json"))
+    expect run_example("--two-way", "search")
       == CommandResult { stdout: example("two-way-search.txt") }
-    expect run_command("--two-way --as-pins", input: example("search.json"))
-      == CommandResult { stdout: "{saved}\n" }
+    expect run_example("--two-way --as-pins", "search") == CommandResult { stdout: "{saved}\n" }
   })
 }
 
 test "a return link replaces an old link, and keypresses count it" with scenarios {
-  expect_two_way("cards", "--from star2")
+  expect_example("two-way-cards", "--two-way --from star2")
 }
 
 test "a pin in force blocks a return link and gets none, and one that's set aside doesn't block"
     with scenarios {
-  expect_two_way(each("veto", "pinned", "set-aside"))
+  expect_example(each("two-way-veto", "two-way-pinned", "two-way-set-aside"), "--two-way")
 }
 
 test "a changed arrow is left alone, and the first row gets one that several want" with scenarios {
-  expect_two_way(each("form", "pile"))
+  expect_example(each("two-way-form", "two-way-pile"), "--two-way")
 }
 
 test "a return link that would strand a control is left out, and the other is made" with scenarios {
   // Down from the title is the only way to the note, so it can't lead back to the photo.
-  expect_two_way("left-out")
+  expect_example("two-way-left-out", "--two-way")
 }
 
 test "pinning both arrows insists on it, where pinning one would undo the other" with scenarios {
-  controls = json.decode_strict<LayoutFile>(example("two-way-left-out.json")).controls
   (there, back) = (pin("photo", :up, "title"), pin("title", :down, "photo"))
   with_tool(() => {
-    both = run_pinned("--two-way --as-pins", controls, pin_list([there, back]))
-    expect both.exit_code == 0
-      and json.decode_strict<PinList>(both.stdout).pins[..2] == [there, back]
+    both = run_layout("--two-way --as-pins", example_with("two-way-left-out", [there, back]))
+    expect both.exit_code == 0 and saved_pins(both.stdout)[..2] == [there, back]
 
-    one = run_pinned("--two-way --as-pins", controls, pin_list([back]))
-    expect one.exit_code == 0 and not json.decode_strict<PinList>(one.stdout).pins.has(there)
+    one = run_layout("--two-way --as-pins", example_with("two-way-left-out", [back]))
+    expect one.exit_code == 0 and not saved_pins(one.stdout).has(there)
   })
 }
 
 test "a return link is made if another makes up for the link that it replaces" with scenarios {
   // Right from the tag was the only way to the clear button, until Right from the field led there.
-  expect_two_way("tag")
+  expect_example("two-way-tag", "--two-way")
 }
 
 test "a return link can connect the last stranded control, and the exit code is then 0"
     with scenarios {
-  input = example("two-way-connects.json")
   saved = pin_list([
     pin("c", :down, "(none)"),
     pin("d", :down, "a"),
@@ -401,25 +405,23 @@ test "a return link can connect the last stranded control, and the exit code is 
     pin("f", :down, "b"),
   ])
 
-  file = json.decode_strict<LayoutFile>(input)
+  layout = example_layout("two-way-connects")
   with_tool(() => {
-    expect run_command("--two-way --as-pins", input: input) == CommandResult { stdout: saved }
-    expect checked_saved_run(file.controls, file.pins, two_way: false) == 1
-    expect checked_saved_run(file.controls, file.pins, two_way: true) == 0
+    expect run_example("--two-way --as-pins", "two-way-connects") == CommandResult { stdout: saved }
+    expect check_against_model(layout, two_way: false) == 1
+    expect check_against_model(layout, two_way: true) == 0
   })
 }
 
 test "pins are refused with the same table under --two-way" with scenarios {
   with_tool(() => {
-    expect run_command(
-      each("--two-way", "--two-way --as-pins"),
-      input: example("sign-in-refused.json"),
-    ) == pins_refusal(example("sign-in-refused.txt"))
+    expect run_example(each("--two-way", "--two-way --as-pins"), "sign-in-refused")
+      == pins_refusal(example("sign-in-refused.txt"))
   })
 }
 
 // A row of cards like the one in examples/card-row.json.
-fn card_row(count: Size) -> List<Control> {
+fn card_row(count: Size) -> LayoutFile {
   var controls = List<Control>()
   for at in 0..count {
     x = i32(220 * at)
@@ -428,17 +430,15 @@ fn card_row(count: Size) -> List<Control> {
     controls.push(Control { id: "more{at}", x: x + 174, y: 65, width: 20, height: 20 })
   }
 
-  controls
+  LayoutFile { controls }
 }
-
-fn pin_list(pins: [Pin]) -> Text { "{json.encode(PinList { pins: copy pins })}\n" }
 
 test "in a row of cards, the next photo is 4 presses away, however long the row is" with scenarios {
   with_tool(() => {
-    expect run_command("--from photo0", input: example("card-row.json"))
+    expect run_example("--from photo0", "card-row")
       == CommandResult { stdout: example("card-row.txt") }
 
-    report = run_pinned("--from photo0", card_row(60), pin_list([])).stdout
+    report = run_layout("--from photo0", card_row(60)).stdout
     expect report.lines().any(line => line.words().list() == ["photo1", "1", "4"])
   })
 }
@@ -454,7 +454,7 @@ test "a trip of just 10 presses isn't a detour" with scenarios {
   ])
 
   with_tool(() => {
-    expect run_pinned("--as-pins", card_row(5), pin_list([])) == CommandResult { stdout: saved }
+    expect run_layout("--as-pins", card_row(5)) == CommandResult { stdout: saved }
   })
 }
 
@@ -477,7 +477,7 @@ test "a detour is ended around a pin, and that change gets a return link" with s
   ])
 
   with_tool(() => {
-    expect run_pinned("--two-way --as-pins", card_row(6), pin_list([veto]))
+    expect run_layout("--two-way --as-pins", LayoutFile { ..card_row(6), pins: [veto] })
       == CommandResult { stdout: saved }
   })
 }
@@ -501,7 +501,7 @@ test "a detour is left if no single change ends it" with scenarios {
   }
 
   with_tool(() => {
-    expect run_pinned("--as-pins", controls, pin_list(pins))
+    expect run_layout("--as-pins", LayoutFile { controls, pins: pins.list() })
       == CommandResult { stdout: pin_list(saved) }
   })
 }
@@ -569,40 +569,111 @@ test "the lowest and the highest score are both accepted" with scenarios {
   })
 }
 
-// Every `nth` is disabled.
-fn controls_of(rects: [Rect], nth: Int) -> List<Control> {
-  List.filled_by(rects.size, at => {
+// These rectangles as controls, of which every `nth` is disabled.
+fn layout_of(rects: [Rect], nth: Int) -> LayoutFile {
+  controls = List.filled_by(rects.size, at => {
     Rect { x, y, width, height } = rects[at]
     Control { id: "c{rects.size - at}", x, y, width, height, disabled: (at + 1) % nth == 0 }
   })
+
+  LayoutFile { controls }
 }
 
-// Runs the command on these rectangles, of which every `nth` is disabled, and tests all that it
-// prints and its exit code. Returns the old links and the printed ones.
-fn checked_run(rects: [Rect], nth: Int) -> (Links, Links) {
-  controls = controls_of(rects, nth)
-  enabled = controls.filter(control => not control.disabled)
-  start = enabled.size / 3
-  arguments = if start == 0 { "" } else { "--from {enabled[start].id}" }
-  outcome = run_command(arguments, input: "\{\"controls\": {json.encode(controls)}}")
-  (before, after) = reader.checked_report(outcome.stdout, controls, [], start)
-  expect outcome.exit_code == if model.connects_all(after) { 0 } else { 1 }
-  expect outcome.stderr.is_empty() == (outcome.exit_code == 0)
-  (before, after)
+fn pinned_layout_of(rects: [Rect], nth: Int, seed: u64) -> LayoutFile {
+  controls = layout_of(rects, nth).controls
+  pins = random_pins(rects, model.old_links(rects), seed).map(((from, arrow), to) => {
+    pin(controls[from].id, arrow, if to is some(at) { controls[at].id } else { "(none)" })
+  })
+
+  LayoutFile { controls, pins }
+}
+
+// A run whose report is true of the links that it prints.
+data Run { outcome: CommandResult, before: Links, after: Links }
+
+// Runs the command on a layout that it accepts, and tests all that it prints and its exit code.
+// `start` is the position among the enabled controls that it's asked to count keypresses from.
+fn checked_run(layout: LayoutFile, option: Str = "", start: Size = 0) -> Run {
+  enabled = layout.controls.filter(control => not control.disabled)
+  from = if start == 0 { "" } else { "--from {enabled[start].id}" }
+  outcome = run_layout("{option} {from}", layout)
+  (before, after) = reader.checked_report(outcome.stdout, layout.controls, layout.pins, start)
+  expect outcome
+    == if model.connects_all(after) {
+      CommandResult { stdout: outcome.stdout }
+    } else {
+      still_stranded(outcome.stdout)
+    }
+
+  Run { outcome, before, after }
+}
+
+// Tests that the command chooses the model's links and can save them, or refuses the pins as the
+// model does. Returns the exit code.
+fn check_against_model(layout: LayoutFile, two_way: Bool = false) -> Int {
+  enabled = layout.controls.filter(control => not control.disabled)
+  (ids, rects) = (enabled.map(control => "{control.id}"), enabled.map(control => control.rect()))
+  pins = reader.pins_in_force(ids, layout.pins)
+  before = model.old_links(rects)
+  chosen = model.rewired(rects, pins, before)
+  has_own_centers = with_own_centers(rects).size == rects.size
+
+  option = if two_way { "--two-way" } else { "" }
+  if model.loses_a_trip(before, chosen) or (has_own_centers and not model.connects_all(chosen)) {
+    outcome = run_layout(option, layout)
+    reader.check_refusal(outcome.stdout, ids, rects, pins, chosen)
+    expect outcome == pins_refusal(outcome.stdout)
+    expect run_layout("--as-pins {option}", layout) == outcome
+    return outcome.exit_code
+  }
+
+  one_way = model.with_detours_ended(rects, pins, before, chosen, 10)
+  run = checked_run(layout, option)
+  expect run.after == if two_way { model.two_way(pins, before, one_way) } else { one_way }
+  expect not model.loses_a_trip(one_way, run.after)
+  check_saving(layout, option, ids, run)
+  run.outcome.exit_code
+}
+
+// Saves the links of this run, and runs again with what was saved. `ids` are the enabled controls'.
+fn check_saving(layout: LayoutFile, option: Str, ids: [Text], run: Run) {
+  // Each pin is saved, or else is named in a warning.
+  rows = reader.changed_links(run.outcome.stdout)
+  left_out = layout.pins.filter(pin => {
+    not reader.is_in_force(ids, pin)
+      and rows.any(row => row.from == pin.from and row.arrow == pin.arrow)
+  })
+
+  to_save = layout.pins.filter(pin => not left_out.has(pin)) + rows
+  stderr = left_out.map(pin => not_saved(pin)).join("") + run.outcome.stderr
+  saved = run_layout("--as-pins {option}", layout)
+  expect saved == CommandResult { ..run.outcome, stdout: pin_list(to_save), stderr }
+  if saved.exit_code != 0 { return }
+
+  resaved = LayoutFile { ..layout, pins: saved_pins(saved.stdout) }
+  again = checked_run(resaved)
+  expect again.after == run.after
+  expect again.outcome.exit_code == 0 and again.outcome.stdout.contains("\nChanged links: none\n")
+  if not option.is_empty() { expect checked_run(resaved, option).outcome == again.outcome }
+}
+
+// Every `nth` is disabled, and keypresses are counted from a third of the way through the rest.
+fn checked_run_on(rects: [Rect], nth: Int) -> Run {
+  checked_run(layout_of(rects, nth), start: (rects.size - rects.size / nth) / 3)
 }
 
 type Nth = Int where 1 <= it <= 5
 
 test "the report is true of any layout" (tiles: List<Tile>, nth: Nth) with scenarios {
   with_tool(() => {
-    _ = checked_run(rects_of(tiles), nth)
-    expect model.connects_all(checked_run(separate_rects_of(tiles), nth).1)
-    expect model.connects_all(checked_run(with_own_centers(rects_of(tiles)), nth).1)
+    _ = checked_run_on(rects_of(tiles), nth)
+    expect model.connects_all(checked_run_on(separate_rects_of(tiles), nth).after)
+    expect model.connects_all(checked_run_on(with_own_centers(rects_of(tiles)), nth).after)
   })
 }
 
 test "the report is true at any coordinates" (rects: [Rect; 5]) with scenarios {
-  with_tool(() => { _ = checked_run(rects, 4) })
+  with_tool(() => { _ = checked_run_on(rects, 4) })
 }
 
 test "the report is true of scattered, piled and stacked controls, mended or not" with scenarios {
@@ -615,7 +686,7 @@ test "the report is true of scattered, piled and stacked controls, mended or not
       }
 
       for rects in [rects_of(tiles), stacked_rects(u64(seed), tiles.size)] {
-        (before, after) = checked_run(rects, 2 + seed % 4)
+        Run { before, after, .. } = checked_run_on(rects, 2 + seed % 4)
         if after.rows != before.rows { mended += 1 }
         if not model.connects_all(after) { stranded += 1 }
       }
@@ -625,69 +696,11 @@ test "the report is true of scattered, piled and stacked controls, mended or not
   })
 }
 
-fn run_pinned(arguments: Str, controls: [Control], pins: Str) -> CommandResult {
-  run_command(arguments, input: "\{\"controls\": {json.encode(copy controls)}, {pins[1..]}")
-}
-
-fn checked_pinned_run(all_rects: [Rect], nth: Int, seed: u64, two_way: Bool = false) -> Int {
-  controls = controls_of(all_rects, nth)
-  written = random_pins(all_rects, model.old_links(all_rects), seed).map(((from, arrow), to) => {
-    pin(controls[from].id, arrow, if to is some(at) { controls[at].id } else { "(none)" })
-  })
-
-  checked_saved_run(controls, written, two_way)
-}
-
-// Runs the command, and holds its report or its refusal against the model. Then it saves, and runs
-// with what was saved. Returns the first exit code.
-fn checked_saved_run(controls: [Control], written: [Pin], two_way: Bool) -> Int {
-  enabled = controls.filter(control => not control.disabled)
-  (ids, rects) = (enabled.map(control => "{control.id}"), enabled.map(control => control.rect()))
-  pins = reader.pins_in_force(ids, written)
-  before = model.old_links(rects)
-  chosen = model.rewired(rects, pins, before)
-  has_own_centers = with_own_centers(rects).size == rects.size
-
-  option = if two_way { "--two-way" } else { "" }
-  outcome = run_pinned(option, controls, json.encode(PinList { pins: written }))
-  saved = run_pinned("--as-pins {option}", controls, json.encode(PinList { pins: written }))
-  if model.loses_a_trip(before, chosen) or (has_own_centers and not model.connects_all(chosen)) {
-    reader.check_refusal(outcome.stdout, ids, rects, pins, chosen)
-    expect outcome == pins_refusal(outcome.stdout) and saved == outcome
-    return outcome.exit_code
-  }
-
-  one_way = model.with_detours_ended(rects, pins, before, chosen, 10)
-  after = if two_way { model.two_way(pins, before, one_way) } else { one_way }
-  expect not model.loses_a_trip(one_way, after)
-  expect reader.checked_report(outcome.stdout, controls, written, 0).1.rows == after.rows
-  expect outcome.exit_code == if model.connects_all(after) { 0 } else { 1 }
-
-  // Each pin is saved, or else is named in a warning.
-  rows = reader.changed_links(outcome.stdout)
-  left_out = written.filter(pin => {
-    not reader.is_in_force(ids, pin)
-      and rows.any(row => row.from == pin.from and row.arrow == pin.arrow)
-  })
-
-  to_save = written.filter(pin => not left_out.has(pin)) + rows
-  warnings = left_out.map(pin => not_saved(pin)).join("")
-  expect saved
-    == CommandResult { ..outcome, stdout: pin_list(to_save), stderr: warnings + outcome.stderr }
-
-  if saved.exit_code == 0 {
-    again = run_pinned("", controls, saved.stdout)
-    if two_way { expect run_pinned(option, controls, saved.stdout) == again }
-    expect again.exit_code == 0 and again.stdout.contains("\nChanged links: none\n")
-    expect reader.checked_report(again.stdout, controls, to_save, 0).1.rows == after.rows
-  }
-
-  outcome.exit_code
-}
-
 test "any pins are obeyed and can be saved, or else are refused" (tiles: [Tile; 6], seed: u64)
     with scenarios {
-  with_tool(() => { _ = checked_pinned_run(rects_of(tiles), 5, seed) })
+  with_tool(() => {
+    _ = check_against_model(pinned_layout_of(rects_of(tiles), 5, seed))
+  })
 }
 
 test "so are pins on scattered and stacked controls, with each exit code" with scenarios {
@@ -697,7 +710,7 @@ test "so are pins on scattered and stacked controls, with each exit code" with s
     for seed in 0..400 {
       count = seed % 9
       for rects in [rects_of(scattered_tiles(u64(seed), count)), stacked_rects(u64(seed), count)] {
-        codes.push(checked_pinned_run(rects, 2 + seed % 7, u64(seed)))
+        codes.push(check_against_model(pinned_layout_of(rects, 2 + seed % 7, u64(seed))))
       }
     }
 
@@ -709,8 +722,8 @@ test "so are pins on scattered and stacked controls, with each exit code" with s
 test "with --two-way, any layout gets the model's links" (tiles: [Tile; 6], seed: u64)
     with scenarios {
   with_tool(() => {
-    _ = checked_saved_run(controls_of(rects_of(tiles), 5), [], two_way: true)
-    _ = checked_pinned_run(rects_of(tiles), 5, seed, two_way: true)
+    _ = check_against_model(layout_of(rects_of(tiles), 5), two_way: true)
+    _ = check_against_model(pinned_layout_of(rects_of(tiles), 5, seed), two_way: true)
   })
 }
 
@@ -721,8 +734,8 @@ test "so do piled and stacked controls, pinned or not, with each exit code" with
     for seed in 0..250 {
       (count, nth) = (seed % 9, 4 + seed % 7)
       for rects in [piled_rects(u64(seed), count), stacked_rects(u64(seed), count)] {
-        codes.push(checked_saved_run(controls_of(rects, nth), [], two_way: true))
-        codes.push(checked_pinned_run(rects, nth, u64(seed), two_way: true))
+        codes.push(check_against_model(layout_of(rects, nth), two_way: true))
+        codes.push(check_against_model(pinned_layout_of(rects, nth, u64(seed)), two_way: true))
       }
     }
 
@@ -742,7 +755,7 @@ test "on drawn cards, detours are ended as the model ends them" with scenarios {
       if model.detours(Pins(), before, rewire(rects, Pins(), before), 10).is_empty() { continue }
 
       with_detours += 1
-      _ = checked_saved_run(controls_of(rects, 99), [], two_way: seed % 2 == 0)
+      _ = check_against_model(layout_of(rects, 99), two_way: seed % 2 == 0)
     }
 
     expect with_detours >= 10  // Otherwise these screens would test very little.

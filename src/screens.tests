@@ -3,8 +3,11 @@ import random
 import ./geometry { Direction, Length, Rect, lies_toward }
 import ./links { Links }
 import ./pins { Pins }
+import ./written_pins { Pin }
 
 pub fn rect(x: i32, y: i32, width: Length, height: Length) -> Rect { Rect { x, y, width, height } }
+
+pub fn pin(from: Str, arrow: Direction, to: Str) -> Pin { Pin { from, arrow, to } }
 
 pub type Position = i32 where 0 <= it < 24
 pub type Side = i32 where 1 <= it <= 12
