@@ -24,7 +24,7 @@ test "a cheap change that would cut off the former target gives way to a safe on
   expect best_change(rects, Pins(), Links.checked(rows, rects), 0)?.to == 3
 }
 
-test "if every change would cut off the former target, there's none" {
+test "if every change would cut off the former target, the control has no offer" {
   rects = row_of_four()
   rows = [Neighbors { right: 1 }, Neighbors {}, Neighbors {}, Neighbors {}]
   expect best_change(rects, Pins(), Links.checked(rows, rects), 0) is none

@@ -38,7 +38,7 @@ test "Rust and Stet agree on directions at any coordinates" (rects: [Rect; 3]) {
   expect_lowest_scores(rects)
 }
 
-test "it doesn't link a control to one inside it, but it scores that one" {
+test "the old module doesn't link a control to one inside it, but it scores that one" {
   rects = [rect(0, 0, 200, 150), rect(170, 6, 24, 24)]
   expect old_links(rects).rows == [Neighbors {}, Neighbors {}]
   expect old_scores(rects[0], :right, rects[1..]) == [2 * 57]

@@ -29,12 +29,12 @@ test "each change asks for the opposite arrow of its new target, and no other li
     == [(4, :down, 0), (3, :up, 0), (2, :right, 0), (5, :left, 1)]
 }
 
-test "an arrow that's pinned or changed is left alone" {
+test "an arrow that's pinned or changed doesn't become a return link" {
   expect wanted_for(linked([]), [(0, :right, 1)], Pins.of_pairs([((1, :left), none)])).is_empty()
   expect wanted_for(linked([]), [(0, :right, 1), (1, :left, 2)]) == [(2, :right, 1)]
 }
 
-test "the first change gets an arrow, even if that leads back to it already" {
+test "the first change to want an arrow gets it, even if it leads back to that control already" {
   pinned = linked([(2, :left, each(0, 1, 3))])
   expect wanted_for(pinned, [(0, :right, 2), (1, :right, 2)]) == [(2, :left, 0)]
 }
@@ -50,25 +50,25 @@ test "a return link replaces an old link only if that has a bypass" {
   expect_made([(1, :left, 2)], [(0, :right, 1)], [])
 }
 
-test "one that's left out doesn't hold up the rest, or pass its arrow on" {
+test "a return link that's left out doesn't hold up the rest, or pass its arrow on" {
   expect_made([(1, :left, 2)], [(0, :right, 1), (3, :down, 4)], [(4, :up, 3)])
   expect_made([(1, :left, 2), (3, :up, 2)], [(0, :right, 1), (3, :right, 1)], [])
 }
 
-test "of two that can't both be made, the earlier change's is" {
+test "of two return links that can't both be made, the earlier change's is" {
   // 1 and 2 lead to each other, and theirs are the only ways to 4.
   pinned: List<Link> = [(1, :down, 2), (2, :up, 1), (1, :left, 4), (2, :left, 4)]
   expect_made(pinned, [(0, :right, 2), (3, :right, 1)], [(2, :left, 0)])
 }
 
-test "one that was passed over is made once a later one gives it a bypass" {
+test "a return link that was passed over is made once a later one gives it a bypass" {
   // The bypass from 1 to 2 goes by 4 and 3. Nothing makes up for 6's link to 7.
   pinned: List<Link> = [(1, :left, 2), (1, :down, 4), (3, :up, 2), (6, :left, 7)]
   changes: List<Link> = [(0, :right, 1), (3, :right, 4), (5, :right, 6)]
   expect_made(pinned, changes, [(1, :left, 0), (4, :left, 3)])
 }
 
-test "two that each need the other are both made" {
+test "two return links that each need the other are both made" {
   // 1 and 2 lead to each other. Their return links swap the ways to 4 and 5.
   pinned: List<Link> = [
     (1, :down, 2),

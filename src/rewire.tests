@@ -74,7 +74,7 @@ fn has_risky_change(rects: [Rect], pins: Pins, links: Links) -> Bool {
   trial.try_risky_changes() is not none
 }
 
-test "it does so on piles, which take several changes and some risky ones" {
+test "the search makes the model's changes on piles, which take some risky ones" {
   var risky = 0
   for seed in 0..400 {
     for rects in [piled_rects(u64(seed), 4 + seed % 5), stacked_rects(u64(seed), 4 + seed % 5)] {
@@ -89,7 +89,7 @@ test "it does so on piles, which take several changes and some risky ones" {
   expect risky >= 10  // Otherwise these screens would test very little.
 }
 
-test "it does so on stacks of the same rectangle, which answer for each other" {
+test "the search makes the model's changes on stacks of twins, which answer for each other" {
   set_time_limit(120s)
   for seed in 0..150 {
     rects = repeated_rects(u64(seed), 6 + seed % 6)
@@ -132,7 +132,7 @@ test "controls with their own centers are all connected, however they overlap" (
   expect connects_all(checked_rewire(with_own_centers(rects_of(tiles))))
 }
 
-test "so are piles of them, whatever the old module links and however it scores" {
+test "piles with their own centers are connected, whatever the old module links or scores" {
   for seed in 0..1000 {
     rects = with_own_centers(piled_rects(u64(seed), 2 + seed % 12))
     expect connects_all(checked_rewire(rects))
@@ -178,7 +178,7 @@ test "a button in a text area's corner is connected" {
   expect connects_all(checked_rewire(rects))
 }
 
-test "two with the same center are connected by way of others, though no single change is safe" {
+test "controls with one center are connected by way of others, though no change is safe" {
   rects = [rect(0, 0, 5, 4), rect(0, 4, 8, 4), rect(-1, -1, 7, 6), rect(0, 1, 7, 3)]
   cautious = with_safe_changes(rects, Pins(), old_links(rects))
   expect not connects_all(cautious)
