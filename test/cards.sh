@@ -15,18 +15,18 @@ cards() {
       for (i = 0; i < count; i++) {
         place("card", "0 0 200 150"); place("first", first); place("second", second)
       }
-    }' | to_layout
+    }'
 }
 
 # If its detour were left, the next photo in this row would be 2,995 presses away.
-cards 1000 1000 "10 10 180 100" "174 65 20 20" > row.json
+cards 1000 1000 "10 10 180 100" "174 65 20 20" | to_layout > row.json
 expect_exit 0 row.json "--from first0"
 expect_line ' +first1 +1 +4'
 
 # Usage: expect_two_way COLUMNS FIRST SECOND ADDED
 # On 1,000 such cards, --two-way strands none, keeps every change, and makes ADDED more.
 expect_two_way() {
-  cards 1000 "$1" "$2" "$3" > two-way.json
+  cards 1000 "$1" "$2" "$3" | to_layout > two-way.json
   expect_exit 0 two-way.json
   changed_links > one-way
   expect_exit 0 two-way.json --two-way
@@ -42,21 +42,18 @@ expect_two_way 2 "6 46 150 100" "15 39 180 20" 499
 # Usage: pinned_cards COUNT COLUMNS SECOND ARROW PARTS
 # Each card has a button in its exact middle. ARROW is pinned to nothing on these parts of each.
 pinned_cards() {
-  cards "$1" "$2" "80 55 40 40" "$3" | sed '$s/]}$//'
+  cards "$1" "$2" "80 55 40 40" "$3"
   awk -v count="$1" -v arrow="$4" -v parts="$5" '
     BEGIN {
-      printf "],\n\"pins\":["
       size = split(parts, part)
       for (i = 0; i < count * size; i++) {
-        id = part[i % size + 1] int(i / size)
-        printf "%s{\"from\":\"%s\",\"arrow\":\"%s\",\"to\":\"(none)\"}", i ? "," : "", id, arrow
+        print "pin", part[i % size + 1] int(i / size), arrow, "(none)"
       }
-      print "]}"
     }'
 }
 
 # Each of these cards has a risky change to try, which leads to a change on every card above it.
-pinned_cards 1000 1 "10 125 180 20" up "first second" > feed.json
+pinned_cards 1000 1 "10 125 180 20" up "first second" | to_layout > feed.json
 for option in "" --two-way; do
   expect_exit 5 feed.json $option
   diff - out << 'END'
@@ -70,7 +67,7 @@ done
 # Usage: expect_in_the_way PINS COLUMNS SECOND ARROW PARTS
 # Counting the pins in the way keeps the search from saving time by giving up.
 expect_in_the_way() {
-  pinned_cards 1000 "$2" "$3" "$4" "$5" > "pinned-$4.json"
+  pinned_cards 1000 "$2" "$3" "$4" "$5" | to_layout > "pinned-$4.json"
   expect_exit 5 "pinned-$4.json"
   [ "$(wc -l < out)" -eq $((2 + $1)) ] || { echo "pinned-$4.json: $(wc -l < out) lines"; exit 1; }
 }

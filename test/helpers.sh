@@ -1,12 +1,23 @@
 # What the scripts in this folder share.
 
-# Makes a layout from lines of "ID X Y WIDTH HEIGHT".
+# Makes a list of pins in JSON from lines of "pin FROM ARROW TO", and passes over other lines.
+to_pins() {
+  awk '
+    BEGIN { printf "[" }
+    $1 == "pin" { printf "%s{\"from\":\"%s\",\"arrow\":\"%s\",\"to\":\"%s\"}", count++ ? "," : "", $2, $3, $4 }
+    END { printf "]" }'
+}
+
+# Makes a layout from lines of "ID X Y WIDTH HEIGHT" and of "pin FROM ARROW TO".
 to_layout() {
+  cat > lines
   awk '
     BEGIN { print "{\"controls\": [" }
-    NR > 1 { print "," }
+    $1 == "pin" { next }
+    count++ { print "," }
     { printf "{\"id\": \"%s\", \"x\": %d, \"y\": %d, \"width\": %d, \"height\": %d}", $1, $2, $3, $4, $5 }
-    END { print "]}" }'
+    END { print "]," }' lines
+  echo "\"pins\": $(to_pins < lines)}"
 }
 
 # Usage: expect_exit CODE LAYOUT [OPTION]

@@ -3,9 +3,12 @@
 set -eu
 . "$(dirname "$0")/helpers.sh"
 
+grid() {
+  awk 'BEGIN { for (i = 0; i < 3000; i++) print "cell" i, i % 60 * 30, int(i / 60) * 30, 20, 20 }'
+}
+
 # A grid of 3,000 is connected already.
-awk 'BEGIN { for (i = 0; i < 3000; i++) print "cell" i, i % 60 * 30, int(i / 60) * 30, 20, 20 }' |
-  to_layout > grid.json
+grid | to_layout > grid.json
 expect_exit 0 grid.json
 expect_line 'Changed links: none'
 expect_line ' +most keypresses +108 +108'
@@ -13,33 +16,31 @@ expect_line ' +most keypresses +108 +108'
 # Usage: pinned_grid STEP
 # The same grid, with each arrow pinned to the cell that's STEP away, or to none if there isn't one.
 pinned_grid() {
-  sed '$s/]}$//' grid.json
+  grid
   awk -v step="$1" '
     function pin(i, arrow, across, down,  x, y, to) {
       x = i % 60 + across * step
       y = int(i / 60) + down * step
       to = x >= 0 && x < 60 && y >= 0 && y < 50 ? "cell" (y * 60 + x) : "(none)"
-      printf "%s{\"from\":\"cell%d\",\"arrow\":\"%s\",\"to\":\"%s\"}", count++ ? "," : "", i, arrow, to
+      print "pin", "cell" i, arrow, to
     }
     BEGIN {
-      printf "],\n\"pins\":["
       for (i = 0; i < 3000; i++) {
         pin(i, "up", 0, -1); pin(i, "down", 0, 1); pin(i, "left", -1, 0); pin(i, "right", 1, 0)
       }
-      print "]}"
     }'
 }
 
-pinned_grid 1 > pinned.json
+pinned_grid 1 | to_layout > pinned.json
 expect_exit 0 pinned.json
 expect_line ' +cell2999 +up +cell2939 +cell2939'
 expect_line 'Changed links: none'
 timeout 30 "$PROGRAM" --as-pins pinned.json > saved
-tail -1 pinned.json | sed 's/^/{/' | cmp - saved
+echo "{\"pins\":$(pinned_grid 1 | to_pins)}" | cmp - saved
 
 # If the pins skip cells or lead nowhere, all are in the way but the 220 that face an edge.
 for step in 2 60; do
-  pinned_grid $step > refused.json
+  pinned_grid $step | to_layout > refused.json
   expect_exit 5 refused.json
   expect_line ' +cell0 +right +(cell2|\(none\)) +cell1'
   [ "$(wc -l < out)" -eq $((2 + 12000 - 220)) ] || { echo "$(wc -l < out) lines"; exit 1; }
