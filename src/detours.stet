@@ -10,7 +10,7 @@ import ./pins { Pins, obeys_pins }
 import ./routes { Sources, presses_from }
 import ./trips { Trip, is_within, keeps_trips, press, press_all, same_but_for }
 
-// The limit, which comes from NOTES.md. Tests pass lower ones, so that small screens have detours.
+// The limit, which comes from README.md. Tests pass lower ones, so that small screens have detours.
 pub const most_presses = 10
 
 pub type Limit = Size where it >= 1

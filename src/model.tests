@@ -1,4 +1,4 @@
-// A slow, plain account of NOTES.md, which shares no search with the program.
+// A slow, plain account of README.md and NOTES.md, which shares no search with the program.
 import ./changes { Change }
 import ./geometry { Direction, Rect }
 import ./links { Links, Neighbors }
@@ -316,7 +316,7 @@ pub fn return_links(pins: Pins, before: Links, one_way: Links) -> List<(Size, Di
   wanted
 }
 
-// The links with `--two-way`. A return link only gives way to rule 3, which is about the old links.
+// The links with `--two-way`. A return link is only left out if it would lose an old trip.
 pub fn two_way(pins: Pins, before: Links, one_way: Links) -> Links {
   wanted = return_links(pins, before, one_way)
   var links = one_way
