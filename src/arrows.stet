@@ -107,10 +107,6 @@ fn controls_toward(rects: [Rect], from: Size, direction: Direction) -> BitSet {
 
   var ahead = BitSet()
   for to, rect in rects {
-    invariant every at: Size {
-      ahead.has(at) == (at < to and lies_toward(rects[from], direction, rects[at]))
-    }
-
     if lies_toward(rects[from], direction, rect) { ahead.add(to) }
   }
 

@@ -80,10 +80,6 @@ pub fn DeadEnds.follow(edit self, links: Links) {
 
   @touched.clear()
   for at, row in links.rows {
-    invariant every earlier in 0..at {
-      @touched.has(earlier) or links.rows[earlier] == @base.rows[earlier]
-    }
-
     if row != @base.rows[at] { @touched.add(at) }
   }
 }

@@ -41,8 +41,6 @@ pub fn Groups.of(links: Links) -> Groups {
     invariant are_partly_of(group_of, sets, links)
 
     for control in reverse hints.members(hinted) {
-      invariant are_partly_of(group_of, sets, links)
-
       // This control reaches the other, so they're in one group if the other reaches it too.
       other = leads_back_to[control]
       if group_of[other] is some(group) and sets[group].has(control) {
@@ -71,20 +69,13 @@ fn furthest_in(hints: Components, links: Links) -> List<u32> {
   for place, control in hints.order { places[control] = u32(place) }
 
   var furthest = List.filled_by(links.count(), control => u32(control))
-  prove every from in 0..links.count() { reaches(links, from, from) } by {
-    trips.reaches_itself(links, from)
-  }
-
   for from in hints.order {
     invariant is_reached_by_each(furthest, links)
 
     if hints.members(hints.labels[from]).size == 1 { continue }
     for direction in Direction.all {
-      invariant is_reached_by_each(furthest, links)
-
       to = links.target(from, direction) else continue
       proof trips.each_press_is_a_trip(links)
-      prove reaches(links, from, press(links, from, direction))
       proof trips.trips_join(links, from, to, furthest[to])
       if places[furthest[to]] > places[furthest[from]] { furthest[from] = furthest[to] }
     }
@@ -109,12 +100,10 @@ fn search(
   proved require are_partly_of(group_of, sets, links), start < links.count()
   claim is_reach_of(result, links, start)
 
-  proof trips.reaches_itself(links, start)
   var reached = BitSet.of([start])
   pending.clear()
   pending.push(start)
   while pending.pop() is some(from) {
-    invariant reached.has(start)
     invariant every at in pending { at < links.count() and reached.has(at) }
     invariant every at in 0..links.count() {
       if reached.has(at) {

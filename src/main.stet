@@ -129,11 +129,7 @@ fn output_of(report: Report, start: Size?, as_pins: Bool) -> Output {
 fn warn_of_all(not_saved: [Pin]) {
   claim every unsaved in not_saved { warn_not_saved(pin: unsaved) called }
 
-  for at, pin in not_saved {
-    invariant every earlier in 0..at { warn_not_saved(pin: not_saved[earlier]) called }
-
-    warn_not_saved(pin)
-  }
+  for pin in not_saved { warn_not_saved(pin) }
 }
 
 // Returns whether the new links connect everything.

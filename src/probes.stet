@@ -145,12 +145,7 @@ fn finds_bypass(
   proof trips.reaches_itself(without_arrow, to)
   var next = 0
   while pending.get(next) is some(at) {
-    invariant seen.from == from and seen.direction == direction and 0 <= next <= pending.size
     invariant is_searched_but_for(pending, seen, reach.links, former)
-    invariant every control in 0..reach.links.count() {
-      if (old seen).inside.has(control) { seen.inside.has(control) }
-    }
-
     invariant every earlier in 0..next {
       pending[earlier] != former and not seen.leaks_at(pending[earlier], reach.links)
     }
@@ -167,7 +162,7 @@ fn finds_bypass(
     if at == former or (reached.has(former) and not reached.has(from)) {
       proof safety.trip_avoids(reach.links, from, direction, at, former)
       proof trips.trips_join(without_arrow, from, at, former)
-      proof trips.trips_join(without_arrow, to, at, former)
+      proof trips.trips_join(without_arrow, to, at, former)  // Or it goes by the new link.
       return true
     }
 
@@ -176,7 +171,7 @@ fn finds_bypass(
         or reaches(without_arrow, to, press(without_arrow, at, key))
     } by {
       trips.reaches_onward(without_arrow, from, at, key)
-      trips.reaches_onward(without_arrow, to, at, key)
+      trips.reaches_onward(without_arrow, to, at, key)  // Whichever of the two led to `at`.
     }
 
     see_targets(reach.links, at, edit seen, edit pending)

@@ -24,7 +24,6 @@ pub fn Reach.of(links: Links) -> Reach {
 
   var ways_in = List.filled(links.count(), 0)
   for from, row in links.rows {
-    invariant ways_in.size == links.count()
     invariant every to, count in ways_in { count == arrows_to(links.rows[..from], to) }
 
     for direction in Direction.all {

@@ -118,7 +118,8 @@ spec fn Trial.has_only_learned(self, before: Trial) -> Bool {
   @arrows.has_same_arrows_as(before.arrows) and identical(@reach, before.reach)
 }
 
-// The cheapest change to any of one control's arrows that's both useful and safe.
+// The cheapest change to any of one control's arrows that's both useful and safe. It's asked
+// millions of times, and mostly finds none at once, so a call would be much of its cost.
 inline fn Trial.cheapest_safe(edit self, from: Size) -> Change? {
   claim @has_only_learned(old self)
   claim if succeeds and result is some(change) {

@@ -138,7 +138,7 @@ pub proof fn both_reach_the_same(links: Links, first: Size, second: Size) {
     reaches(links, first, to) == reaches(links, second, to)
   } by {
     trips_join(links, first, second, to)
-    trips_join(links, second, first, to)
+    trips_join(links, second, first, to)  // And the other way round.
   }
 }
 
@@ -231,7 +231,6 @@ proof fn first_key_comes_first(links: Links, from: Size, key: Direction, keys: [
 
   if keys.size > 0 {
     first_key_comes_first(links, from, key, keys[..keys.size - 1])
-    prove ([key] + keys)[..keys.size] == [key] + keys[..keys.size - 1]
   }
 }
 

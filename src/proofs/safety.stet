@@ -19,7 +19,6 @@ proof fn keys_may_take_change(
     or (reaches(links, from, control)
       and reaches(links, target, press_all(links.changed(control, arrow, target), from, keys)))
 
-  trips.reaches_itself(links, from)
   trips.reaches_itself(links, target)
   if keys.last() is some(last) {
     earlier = keys[..keys.size - 1]
@@ -62,31 +61,11 @@ pub proof fn safe_change_adds_trips(links: Links, control: Size, arrow: Directio
   }
 }
 
-// Keys that never get to a control use none of its arrows.
-proof fn keys_avoid(links: Links, control: Size, arrow: Direction, from: Size, keys: [Direction]) {
-  require control < links.count(), not reaches(links, from, control)
-  claim press_all(links.changed(control, arrow, none), from, keys) == press_all(links, from, keys)
-
-  if keys.size > 0 {
-    earlier = Trip { keys: keys[..keys.size - 1] }
-    keys_avoid(links, control, arrow, from, earlier.keys)
-    trips.reaches_by(links, from, earlier)
-  }
-}
-
+// A trip from where a control can't be reached uses none of that control's arrows.
 pub proof fn trip_avoids(links: Links, control: Size, arrow: Direction, from: Size, to: Size) {
   require control < links.count()
   claim if reaches(links, from, to) and not reaches(links, from, control) {
     reaches(links.changed(control, arrow, none), from, to)
-  }
-
-  if not reaches(links, from, control) {
-    prove every trip: Trip {
-      reaches(links.changed(control, arrow, none), from, press_all(links, from, trip.keys))
-    } by {
-      keys_avoid(links, control, arrow, from, trip.keys)
-      trips.reaches_by(links.changed(control, arrow, none), from, trip)
-    }
   }
 }
 
@@ -99,7 +78,6 @@ pub proof fn only_link_stays(rects: [Rect], links: Links, from: Size, arrow: Dir
 
   if links.target(from, arrow) is some(former) and arrows_to(links.rows, former) == 1 {
     without_arrow = links.changed(from, arrow, none)
-    prove arrows_to(without_arrow.rows, former) == 0
     prove every row in without_arrow.rows { row.count_to(former) == 0 }
     is_other = range_list(0, links.count()).map(at => at != former)
     prove every to in 0..links.count() {
@@ -122,7 +100,6 @@ pub proof fn dead_end_is_unsafe(dead_end: DeadEnd, links: Links) {
   }
 
   without_arrow = links.changed(dead_end.from, dead_end.direction, none)
-  prove trips.is_closed_set(without_arrow, dead_end.inside)
   prove every to in 0..links.count() {
     if dead_end.inside.has(to) {
       not reaches(without_arrow, to, press(links, dead_end.from, dead_end.direction))
